@@ -1,0 +1,56 @@
+// A foam is its walls and the air in each bubble. Only the functions here can change either.
+import ./walls { Name, Wall, films_between, sides, without_film }
+
+pub type Foam {
+  pub readonly walls: List<Wall>,
+  pub readonly air: Map<Name, Int>,
+  pub readonly total_air: Int,
+}
+  // Every puff is in some bubble, and no bubble owes any.
+  claim @air.values().sum() == @total_air
+  claim every _, puffs in @air { puffs >= 0 }
+
+pub fn Foam.new(take walls: List<Wall>, take air: Map<Name, Int>) -> Foam {
+  require air.all((_, puffs) => puffs > 0)
+
+  total_air = air.values().sum()
+  Foam { walls, air, total_air }
+}
+
+pub fn Foam.bubbles(self) -> List<Name> { @air.keys().sorted() }
+
+// A bubble that's gone holds nothing.
+pub fn Foam.air_in(self, bubble: Name) -> Int { @air.get(bubble) else 0 }
+
+pub fn Foam.sides_of(self, bubble: Name) -> Int { sides(@walls, bubble) }
+
+pub fn Foam.touch(self, a: Name, b: Name) -> Bool { @walls.any(wall => wall.parts(a, b)) }
+
+pub fn Foam.neighbors_of(self, bubble: Name) -> List<Name> {
+  @bubbles().filter(other => @touch(bubble, other))
+}
+
+pub fn Foam.is_floating(self, bubble: Name) -> Bool {
+  not @walls.any(wall => wall.left == bubble and not wall.is_film())
+}
+
+// Two bubbles that share several films have others between them, which joining would cut adrift.
+pub fn Foam.can_join(self, a: Name, b: Name) -> Bool {
+  a != b and @air.has(a) and @air.has(b) and films_between(@walls, a, b) == 1
+}
+
+// Makes two bubbles into one, which has the air of both and the name of the first.
+pub fn Foam.join(edit self, kept: Name, lost: Name) {
+  require @can_join(kept, lost)
+  claim @total_air == old @total_air
+  claim @air.get(kept) == old @air_in(kept) + old @air_in(lost) and not @air.has(lost)
+  claim every other: Name {
+    if other != kept and other != lost { @air.get(other) == (old @air).get(other) }
+  }
+
+  claim @air.size == old @air.size - 1
+
+  @walls = without_film(@walls, kept, lost)
+  @air[kept] = @air_in(kept) + @air_in(lost)
+  _ = @air.swap_remove(lost)
+}

@@ -1,0 +1,13 @@
+// Small foams for the tests to share.
+import ./foam { Foam }
+
+// A floats in the middle of five petals.
+pub const flower = "A9:BCDEF B6:*CAF C6:*DAB D6:*EAC E6:*FAD F6:*BAE"
+
+// A floats in the middle of three.
+pub const trefoil = "A5:BCD B6:*CAD C7:*DAB D8:*BAC"
+
+// Each bubble's name, air and sides, as in "A9/5".
+pub fn census(foam: Foam) -> Text {
+  foam.bubbles().map(name => "{name}{foam.air_in(name)}/{foam.sides_of(name)}").join(" ")
+}
