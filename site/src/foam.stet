@@ -54,3 +54,16 @@ pub fn Foam.join(edit self, kept: Name, lost: Name) {
   @air[kept] = @air_in(kept) + @air_in(lost)
   _ = @air.swap_remove(lost)
 }
+
+pub fn Foam.pass_puff(edit self, from: Name, to: Name) {
+  require from != to and @air_in(from) > 0 and @air.has(to)
+  claim @total_air == old @total_air and @walls == old @walls and @air.size == old @air.size
+  claim @air_in(from) == old @air_in(from) - 1 and @air_in(to) == old @air_in(to) + 1
+  claim every other: Name {
+    if other != from and other != to { @air.get(other) == (old @air).get(other) }
+  }
+
+  (giver_air, taker_air) = (@air_in(from), @air_in(to))
+  @air[from] = giver_air - 1
+  @air[to] = taker_air + 1
+}
