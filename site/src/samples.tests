@@ -11,3 +11,7 @@ pub const trefoil = "A5:BCD B6:*CAD C7:*DAB D8:*BAC"
 pub fn census(foam: Foam) -> Text {
   foam.bubbles().map(name => "{name}{foam.air_in(name)}/{foam.sides_of(name)}").join(" ")
 }
+
+// Seven bubbles float inside a ring of six.
+pub const honeycomb = "A9:BCDEFG B9:AGMHC C9:ABHID D9:ACIJE E9:ADJKF F9:AEKLG G9:AFLMB "
+  + "H9:*ICBM I9:*JDCH J9:*KEDI K9:*LFEJ L9:*MGFK M9:*HBGL"
