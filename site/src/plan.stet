@@ -1,5 +1,5 @@
 // A plan is a foam in a form that's easy to write. "A7:BCD B4:*CAD …" says that bubble A holds
-// seven puffs and has B, C and D round it, clockwise. A star stands for the wire.
+// seven puffs and has B, C and D round it, in that order. A star stands for the wire.
 import ./foam { Foam }
 import ./walls { Name, Wall }
 
