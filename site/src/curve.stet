@@ -44,6 +44,17 @@ pub fn Curve.length(self) -> F64 {
   length
 }
 
+// What a bead would be that was this share of the way along, from 0 to 1.
+pub fn Curve.bead_at(self, share: F64) -> Bead {
+  place = share * F64(@links())
+  i = place.floor().to_int_clamped(0, @links() - 1)
+  (before, after, rest) = (@beads[i], @beads[i + 1], place - F64(i))
+  Bead {
+    at: before.at.toward(after.at, rest),
+    velocity: before.velocity.toward(after.velocity, rest),
+  }
+}
+
 // The area that each bubble's walls enclose. It's negative for one that's inside out.
 pub fn areas(curves: [Curve]) -> Map<Name, F64> {
   var found = Map<Name, F64>()

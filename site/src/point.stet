@@ -16,7 +16,10 @@ pub fn Point.turned_left(self) -> Point { Point { x: -@y, y: @x } }
 
 pub fn Point.length(self) -> F64 { @dot(self).sqrt() }
 
-pub fn Point.distance_to(self, other: Point) -> F64 { (other - self).length() }
+pub fn Point.distance_to(self, other: Point) -> F64 {
+  (across, down) = (other.x - @x, other.y - @y)
+  (across * across + down * down).sqrt()
+}
 
 // Zero has no direction, and stays zero.
 pub fn Point.direction(self) -> Point {

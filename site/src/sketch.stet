@@ -1,0 +1,119 @@
+// A foam together with the curves that picture it. The foam decides what touches, and the curves
+// only follow.
+import math { pi }
+import ./curve { Curve, areas }
+import ./faithful { is_faithful }
+import ./foam { Foam }
+import ./layout { lay_out }
+import ./relax
+import ./turn { Event }
+import ./walls { Name, Wall }
+
+// A bubble is drawn as if it held this many more puffs, so that the smallest has room for a label.
+const label_puffs = 2
+
+// An emptied bubble shrinks to this share of the frame before it goes.
+const speck = 0.003
+
+// The share of the way that a bubble's room moves toward its due in one step.
+const easing = 0.025
+
+pub type Sketch {
+  pub readonly foam: Foam,
+  pub readonly curves: List<Curve>,
+  rooms: Map<Name, F64>,
+  is_stalled: Bool = false,
+}
+
+pub fn Sketch.new(take foam: Foam) -> Sketch {
+  curves = lay_out(foam.walls)
+  rooms = areas(curves)
+  Sketch { foam, curves, rooms }
+}
+
+// Lets the curves relax for some steps. If that would make a false picture, they stop where they
+// were instead, and it returns false.
+pub fn Sketch.smooth(edit self, steps: Int) -> ignorable Bool {
+  claim identical(@foam, old @foam)
+  claim if result { is_faithful(@curves, @foam.walls) } else { identical(@curves, old @curves) }
+
+  var proposed = @curves
+  if @is_stalled {
+    // The same move would be refused again, so start from rest, with no pressure.
+    relax.stop(edit proposed)
+    @rooms = areas(proposed)
+  }
+
+  for _ in 0..steps {
+    @rooms = eased(@rooms, @foam)
+    relax.step(edit proposed, @rooms)
+  }
+
+  @is_stalled = not is_faithful(proposed, @foam.walls)
+  if @is_stalled { return false }
+  @curves = proposed
+  true
+}
+
+fn eased(rooms: Map<Name, F64>, foam: Foam) -> Map<Name, F64> {
+  var next = Map<Name, F64>()
+  for bubble, room in rooms {
+    next[bubble] = room + (due_area(foam, bubble) - room) * easing
+  }
+
+  next
+}
+
+fn due_area(foam: Foam, bubble: Name) -> F64 {
+  if foam.air_in(bubble) == 0 { return pi * speck }
+  emptied = foam.air.count((_, puffs) => puffs == 0)
+  whole = foam.total_air + label_puffs * (foam.air.size - emptied)
+  pi * (1.0 - speck * F64(emptied)) * F64(foam.air_in(bubble) + label_puffs) / F64(whole)
+}
+
+// Catches up with one event of a turn that began from this sketch's foam. No bead moves.
+pub fn Sketch.follow(edit self, event: Event) {
+  match event {
+    :popped(pop) => @join(pop.kept, pop.lost)
+    :traded(leaks) => for leak in leaks { @foam.pass_puff(leak.from, leak.to) }
+    :vanished(bubble, heir) => @join(heir, bubble)
+  }
+}
+
+fn Sketch.join(edit self, kept: Name, lost: Name) {
+  if not @foam.can_join(kept, lost) { panic("the event is from another foam") }
+
+  pieces = @curves.filter(curve => not curve.wall.parts(kept, lost))
+  @foam.join(kept, lost)
+  spare = pieces.filter(piece => not @foam.walls.any(wall => wall.id == piece.wall.id))
+  @curves = @foam.walls.map(wall => {
+    own = pieces.first_where(piece => piece.wall.id == wall.id) else panic("a wall is new")
+    lengthened(own, wall, spare)
+  })
+
+  room = @rooms.swap_remove(lost) else 0.0
+  @rooms.get_or_insert(kept, 0.0) += room
+}
+
+// Adds spare pieces to each end of a curve, until it reaches the junctions of its spliced wall.
+fn lengthened(take curve: Curve, wall: Wall, take spare: List<Curve>) -> Curve {
+  for junction in [wall.to, wall.from] {
+    while curve.wall.to != junction {
+      end = curve.wall.to
+      at = spare.find_where(piece => piece.wall.ends_at(end)) else panic("a wall has a gap")
+      var piece = spare.remove(at)
+      if piece.wall.from != end { turn_round(edit piece) }
+      curve.beads.extend(piece.beads[1..])
+      curve.wall.to = piece.wall.to
+    }
+
+    turn_round(edit curve)
+  }
+
+  Curve { wall, beads: curve.beads }
+}
+
+fn turn_round(edit curve: Curve) {
+  curve.beads.reverse()
+  curve.wall = Wall { ..curve.wall, from: curve.wall.to, to: curve.wall.from }
+}

@@ -1,0 +1,54 @@
+import random
+import ./plan { foam_of }
+import ./puzzles
+import ./samples { flower }
+import ./turn { play, possible_pops }
+
+// Runs some frames, and checks each one.
+fn run(edit sketch: Sketch, frames: Int) {
+  for _ in 0..frames {
+    sketch.smooth(4)
+    expect is_faithful(sketch.curves, sketch.foam.walls)
+  }
+}
+
+test "a game's drawing is always faithful, and comes to rest with room for every bubble and film" {
+  set_time_limit(120s)
+  number = each(0..puzzles.all.size)
+  var rng = random.new(number), foam = foam_of(puzzles.all[number].plan)
+  var sketch = Sketch(foam)
+  loop {
+    run(edit sketch, 90)
+    expect sketch.foam == foam and not sketch.is_stalled
+    expect sketch.curves.all(curve => curve.length() > 0.12)
+    expect sketch.curves.all(curve => curve.beads.all(bead => bead.velocity.length() < 0.002))
+    expect areas(sketch.curves).all((bubble, area) => area.is_near(due_area(foam, bubble), 0.05))
+
+    pop = rng.choice(possible_pops(foam)) else return
+    for event in play(edit foam, pop) {
+      sketch.follow(event)
+      expect is_faithful(sketch.curves, sketch.foam.walls)
+      run(edit sketch, 25)
+    }
+  }
+}
+
+test "the drawing stays faithful when a hidden tab plays a game with no frames" (seed: u32) {
+  var rng = random.new(seed)
+  var foam = foam_of(puzzles.all[rng.below(puzzles.all.size)].plan)
+  var sketch = Sketch(foam)
+  while rng.choice(possible_pops(foam)) is some(pop) {
+    for event in play(edit foam, pop) { sketch.follow(event) }
+    expect is_faithful(sketch.curves, foam.walls)
+  }
+}
+
+test "a move that would throw a film across another is refused, and smoothing then goes on" {
+  var sketch = Sketch(foam_of(flower))
+  sketch.curves[0].beads[5].velocity.x = 3.0
+  before = sketch.curves
+  expect not sketch.smooth(1)
+  expect sketch.curves == before
+  expect sketch.smooth(1)
+  expect sketch.curves != before
+}
