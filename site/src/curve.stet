@@ -38,6 +38,8 @@ pub fn Curve.start(self) -> Point { @beads[0].at }
 
 pub fn Curve.end(self) -> Point { @beads[@links()].at }
 
+pub fn Curve.points(self) -> List<Point> { @beads.map(bead => bead.at) }
+
 pub fn Curve.length(self) -> F64 {
   var length = 0.0
   for i in 0..@links() { length += @beads[i].at.distance_to(@beads[i + 1].at) }

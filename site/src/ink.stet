@@ -1,0 +1,44 @@
+// Small things to do with a canvas's pen, in units of the wire's radius.
+import browser
+import math { tau }
+import ./point { Point }
+
+pub type Pen = CanvasRenderingContext2D
+
+// Browsers round or refuse a font that's a fraction of a pixel high, so text is set this many times
+// too large, and then scaled down.
+const text_scale = 400.0
+
+pub fn trace_line(pen: Pen, points: [Point]) {
+  pen.begin_path()
+  for at in points { pen.line_to(at.x, at.y) }
+}
+
+pub fn trace_circle(pen: Pen, center: Point, radius: F64) {
+  pen.begin_path()
+  pen.arc(center.x, center.y, radius, 0, tau)
+}
+
+pub fn stroke(pen: Pen, color: Str, width: F64) {
+  pen.stroke_style = color
+  pen.line_width = width
+  pen.stroke()
+}
+
+pub fn dot(pen: Pen, center: Point, radius: F64, color: Str) {
+  trace_circle(pen, center, radius)
+  pen.fill_style = color
+  pen.fill()
+}
+
+pub fn write(pen: Pen, text: Str, center: Point, size: F64, color: Str) {
+  pen.save()
+  pen.translate(center.x, center.y)
+  pen.scale(1.0 / text_scale, 1.0 / text_scale)
+  pen.font = "600 {(size * text_scale).round()}px ui-rounded, system-ui, sans-serif"
+  pen.text_align = :center
+  pen.text_baseline = :middle
+  pen.fill_style = color
+  pen.fill_text(text, 0, 0)
+  pen.restore()
+}
