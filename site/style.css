@@ -36,3 +36,7 @@
 
 .stage { grid-area: stage; position: relative; align-self: center }
 .stage canvas { display: block; width: 100%; aspect-ratio: 1 }
+
+.controls { grid-area: controls; display: grid; gap: 1rem; align-content: start }
+.buttons { display: flex; gap: 0.5rem }
+.buttons > * { flex: 1 }

@@ -1,10 +1,57 @@
-import test_tabs { css, open_tab, wait }
+import test_tabs { wait }
+import ./player { begin_pop, bubbles, click_at, middle_of_film, open_game, pop, settled }
+import ./point { Point }
 
 with test_tabs
 
-test "the page draws a foam" {
-  tab = open_tab("/")
-  wait(100ms)
-  middle = tab.bounding_box(css("canvas")).width / 2.0
-  expect tab.color_at(css("canvas"), middle, middle).a > 0
+test "a click on a film pops it, and the bubbles then trade air" {
+  tab = open_game()
+  wait(2s)
+  click_at(tab, middle_of_film(settled(1), 'A', 'B'))
+  wait(2s)
+  expect bubbles(tab) == [
+    "A: 19 puffs, 5 sides, on the wire",
+    "C: 6 puffs, 3 sides, on the wire",
+    "D: 5 puffs, 4 sides, on the wire",
+    "E: 7 puffs, 4 sides, on the wire",
+    "F: 4 puffs, 3 sides, on the wire",
+  ]
+}
+
+test "a click inside a bubble or on the wire pops nothing" {
+  tab = open_game()
+  wait(2s)
+  click_at(tab, Point {})
+  click_at(tab, Point { y: -1.0 })
+  expect bubbles(tab).size == 6 and tab.is_disabled("Undo")
+}
+
+test "no film can be popped while a turn plays out" {
+  tab = open_game()
+  begin_pop(tab, "AB")
+  pop(tab, "DE")
+  expect bubbles(tab).size == 5
+}
+
+test "Undo takes back one pop at a time, even in the middle of a turn" {
+  tab = open_game()
+  at_start = bubbles(tab)
+  pop(tab, "AB")
+  after_one = bubbles(tab)
+  begin_pop(tab, "DE")
+  tab.click("Undo")
+  wait(2s)
+  expect bubbles(tab) == after_one
+  tab.click("Undo")
+  expect bubbles(tab) == at_start and tab.is_disabled("Undo")
+}
+
+test "Restart brings back the first foam, even in the middle of a turn" {
+  tab = open_game()
+  at_start = bubbles(tab)
+  pop(tab, "AB")
+  begin_pop(tab, "DE")
+  tab.click("Restart")
+  wait(2s)
+  expect bubbles(tab) == at_start and tab.is_disabled("Undo")
 }

@@ -46,6 +46,8 @@ pub fn Curve.length(self) -> F64 {
   length
 }
 
+pub fn Curve.middle(self) -> Point { @bead_at(0.5).at }
+
 // What a bead would be that was this share of the way along, from 0 to 1.
 pub fn Curve.bead_at(self, share: F64) -> Bead {
   place = share * F64(@links())

@@ -18,6 +18,9 @@ const speck = 0.003
 // The share of the way that a bubble's room moves toward its due in one step.
 const easing = 0.025
 
+// A bead that moves less than this in a step looks still.
+const resting_speed = 0.00004
+
 pub type Sketch {
   pub readonly foam: Foam,
   pub readonly curves: List<Curve>,
@@ -53,6 +56,11 @@ pub fn Sketch.smooth(edit self, steps: Int) -> ignorable Bool {
   if @is_stalled { return false }
   @curves = proposed
   true
+}
+
+pub fn Sketch.is_at_rest(self) -> Bool {
+  @rooms.all((bubble, room) => room.is_near(due_area(@foam, bubble), 0.001))
+    and @curves.all(curve => curve.beads.all(bead => bead.velocity.length() < resting_speed))
 }
 
 fn eased(rooms: Map<Name, F64>, foam: Foam) -> Map<Name, F64> {

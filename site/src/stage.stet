@@ -1,30 +1,65 @@
-// The canvas, and the loop that moves and paints it.
+// The canvas, the loop that moves and paints it, and the ways to choose a film on it.
 import browser
-import ./paint { paint }
-import ./plan { foam_of }
-import ./puzzles
-import ./sketch { Sketch }
+import ./aiming { film_near }
+import ./game
+import ./paint { paint, reach }
+import ./point { Point }
+import ./scene
+import ./turn { pop_of }
+import ./walls { Wall }
+import ./words
 
-var sketch = Sketch(foam_of(puzzles.all[13].plan))
+pub view Stage() {
+  live foam = scene.drawing.foam
+
+  <canvas
+    role="img"
+    aria-label="A foam of {@foam.air.size.with_noun("bubble", "bubbles")} in a wire ring"
+    on.mount={await animate(element)}
+    on.click={click(event)}
+  ></canvas>
+
+  // These give a screen reader what the canvas shows.
+  <ul class="sr-only" id="bubbles" aria-label="Bubbles">
+    for bubble in @foam.bubbles() { <li>{words.about_bubble(@foam, bubble)}</li> }
+  </ul>
+  <div class="sr-only" role="group" aria-label="Films" tabindex="-1">
+    for wall in @foam.walls {
+      pop = pop_of(wall) else continue
+      <button on.click={game.pop(pop)}>"Pop the film between {pop.kept} and {pop.lost}"</button>
+    }
+  </div>
+}
+
+fn click(event: PointerEvent) {
+  film = film_under(event) else return
+  game.pop(pop_of(film) else return)
+}
+
+fn film_under(event: PointerEvent) -> Wall? {
+  at = Point { x: event.x / event.width - 0.5, y: event.y / event.height - 0.5 } * (2.0 * reach)
+  film_near(scene.drawing.curves, at)
+}
 
 fn animate(canvas: HTMLCanvasElement) {
   pen = canvas.get_context("2d") else return
+  var last_frame = await Window.next_frame()
   loop {
     now = await Window.next_frame()
-    @sketch.smooth(4)
-    sharpen(canvas)
-    paint(pen, @sketch, now / 1000.0)
+    is_stale = sharpen(canvas) or scene.is_moving
+
+    // A hidden tab gets no frames, so a long gap counts as a short one.
+    if scene.is_moving { scene.advance(min(now - last_frame, 100.0) / 1000.0) }
+    if is_stale { paint(pen, scene.drawing, scene.clock) }
+    last_frame = now
   }
 }
 
-// Gives the canvas one pixel for each of the screen's.
-fn sharpen(canvas: HTMLCanvasElement) {
-  pixels = (F64(canvas.client_width) * window.device_pixel_ratio).to_int_clamped(1, 1600)
-  if canvas.width == pixels and canvas.height == pixels { return }
+// Gives the canvas one pixel for each of the screen's. It returns true if that wiped it.
+fn sharpen(canvas: HTMLCanvasElement) -> Bool {
+  pixels = (F64(canvas.client_width) * window.device_pixel_ratio).to_int_clamped(1, 1800)
+  if canvas.width == pixels and canvas.height == pixels { return false }
   canvas.width = pixels
   canvas.height = pixels
-}
-
-pub view Stage() {
-  <canvas role="img" aria-label="The foam" on.mount={await animate(element)}></canvas>
+  true
 }

@@ -1,0 +1,55 @@
+// Steps and questions for the page tests to share.
+import test_tabs { BrowserTab, css, open_blank_tab, wait }
+import ./paint { reach }
+import ./plan { foam_of }
+import ./point { Point }
+import ./puzzles
+import ./sketch { Sketch }
+import ./walls { Name }
+
+// Frames are slow to paint without a GPU, so the tests ask for few.
+pub fn open_game(address: Str = "/") -> BrowserTab {
+  tab = open_blank_tab()
+  tab.set_frame_rate(10)
+  tab.visit(address)
+  tab
+}
+
+// Begins a turn from the keyboard. `pair` is two letters, such as "AB".
+pub fn begin_pop(tab: BrowserTab, pair: Str) {
+  tab.press_in("Pop the film between {pair[..1]} and {pair[1..]}", "enter")
+}
+
+pub fn pop(tab: BrowserTab, pair: Str, lasting: Duration = 2s) {
+  begin_pop(tab, pair)
+  wait(lasting)
+}
+
+pub fn bubbles(tab: BrowserTab) -> List<Text> { tab.texts(css("#bubbles li")) }
+
+// A puzzle's drawing once it has come to rest. Puzzles are numbered from 1.
+pub fn settled(number: Int) -> Sketch {
+  var drawing = Sketch(foam_of(puzzles.all[number - 1].plan))
+  for _ in 0..100 { drawing.smooth(4) }
+  drawing
+}
+
+pub fn middle_of_film(drawing: Sketch, a: Name, b: Name) -> Point {
+  film = drawing.curves.first_where(curve => curve.wall.parts(a, b)) else panic("they don't touch")
+  film.middle()
+}
+
+pub fn pixel_of(tab: BrowserTab, at: Point) -> Point {
+  (at + Point { x: reach, y: reach }) * (tab.bounding_box(css("canvas")).width / (2.0 * reach))
+}
+
+pub fn point_at(tab: BrowserTab, at: Point) {
+  pixel = pixel_of(tab, at)
+  tab.point_at(css("canvas"), pixel.x, pixel.y)
+}
+
+pub fn click_at(tab: BrowserTab, at: Point) {
+  point_at(tab, at)
+  tab.pointer_down()
+  tab.pointer_up()
+}
