@@ -6,6 +6,7 @@
   --radius: 12px;
   --font-sans: ui-rounded, system-ui, sans-serif;
   --font-heading: "Iowan Old Style", Palatino, Georgia, "Liberation Serif", serif;
+  --quiet: #aab4d4;
   --gold: #ffd479;
   --glass: rgb(255 255 255 / 0.05);
   --glass-edge: rgb(255 255 255 / 0.12);
@@ -36,7 +37,3 @@
 
 .stage { grid-area: stage; position: relative; align-self: center }
 .stage canvas { display: block; width: 100%; aspect-ratio: 1 }
-
-.controls { grid-area: controls; display: grid; gap: 1rem; align-content: start }
-.buttons { display: flex; gap: 0.5rem }
-.buttons > * { flex: 1 }

@@ -4,10 +4,13 @@ import ./plan { foam_of }
 import ./puzzles
 import ./scene
 import ./sketch { Sketch }
-import ./turn { Pop, can_pop, play }
+import ./turn { Event, Pop, can_pop, play }
+
+pub type Phase = choosing | trading | won | lost
 
 pub var puzzle = puzzles.all[0]
 pub var pops = 0
+pub var last_turn = List<Event>()
 
 // The foam at the end of the latest turn, which the scene may still be catching up with.
 pub var foam = foam_of(puzzles.all[0].plan)
@@ -15,14 +18,26 @@ pub var foam = foam_of(puzzles.all[0].plan)
 // A sketch holds its foam, so Undo brings back the very picture that the player left.
 var history = undo.History<Sketch>.new()
 
-pub live is_ready = not scene.act_out.running
+pub live phase: Phase = if scene.act_out.running {
+  :trading
+} else if @puzzle.goal.is_met_by(@foam) {
+  :won
+} else if @puzzle.goal.is_lost_in(@foam) {
+  :lost
+} else {
+  :choosing
+}
+
+// A lost foam can still be popped, for the pleasure of it.
+pub live is_ready = @phase is :choosing | :lost
 
 pub fn pop(choice: Pop) {
   if not @is_ready or not can_pop(@foam, choice) { return }
 
   @history.record(scene.drawing)
   @pops += 1
-  scene.act_out(play(edit @foam, choice))
+  @last_turn = play(edit @foam, choice)
+  scene.act_out(@last_turn)
 }
 
 pub fn take_back() {
@@ -38,5 +53,6 @@ pub fn start_over() {
 fn resume(take drawing: Sketch, pops_so_far: Int) {
   @foam = drawing.foam
   @pops = pops_so_far
+  @last_turn = []
   scene.show(drawing)
 }

@@ -28,3 +28,6 @@ pub fn Goal.is_met_by(self, foam: Foam) -> Bool {
     and (@air is none or @air == floating_air(foam))
     and (@on_wire is none or @on_wire == count_on_wire(foam))
 }
+
+// A bubble never leaves the wire, so once too few are floating there's no way on.
+pub fn Goal.is_lost_in(self, foam: Foam) -> Bool { floating_bubbles(foam).size < @floating.size }

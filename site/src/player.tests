@@ -27,6 +27,10 @@ pub fn pop(tab: BrowserTab, pair: Str, lasting: Duration = 2s) {
 
 pub fn bubbles(tab: BrowserTab) -> List<Text> { tab.texts(css("#bubbles li")) }
 
+pub fn message(tab: BrowserTab) -> Text { tab.texts(css(".message")).join("") }
+
+pub fn tally(tab: BrowserTab) -> List<Text> { tab.texts(css(".tally div")) }
+
 // A puzzle's drawing once it has come to rest. Puzzles are numbered from 1.
 pub fn settled(number: Int) -> Sketch {
   var drawing = Sketch(foam_of(puzzles.all[number - 1].plan))

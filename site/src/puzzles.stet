@@ -120,3 +120,5 @@ pub const all: List<Puzzle> = [
       + "I14:*JDCH J13:*KEDI K16:*LFEJ L18:*MGFK M16:*HBGL",
   },
 ]
+
+pub fn Puzzle.stars_for(self, pops: Int) -> Int { (3 - (pops - @par)).clamp(1, 3) }

@@ -9,3 +9,5 @@ test "each puzzle can be solved in par, and no sooner" {
     expect solve(foam, puzzle.goal, puzzle.par) is :found(pops) and pops.size == puzzle.par
   }
 }
+
+expect [2, 3, 4, 9].map(pops => all[2].stars_for(pops)) == [3, 2, 1, 1]

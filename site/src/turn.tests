@@ -1,4 +1,5 @@
 import random
+import ./goal { floating_bubbles }
 import ./model { Model }
 import ./plan { foam_of, wire }
 import ./samples { census, flower, honeycomb }
@@ -24,7 +25,10 @@ test "whole games go as they do in the model" (seed: u32) {
   var foam = plan.build(cells), expected = Model(cells)
 
   while rng.choice(possible_pops(foam)) is some(pop) {
+    afloat = floating_bubbles(foam).size
     _ = play(edit foam, pop)
+    expect floating_bubbles(foam).size <= afloat
+
     expected.pop(pop.kept, pop.lost)
     expect foam.air == expected.air
     for name in expected.names() {

@@ -1,5 +1,6 @@
 // The sentences that the page says about a foam.
 import ./foam { Foam }
+import ./turn { Event }
 import ./walls { Name }
 
 pub fn puffs(count: Int) -> Text { count.with_noun("puff", "puffs") }
@@ -9,4 +10,32 @@ pub fn sides(count: Int) -> Text { count.with_noun("side", "sides") }
 pub fn about_bubble(foam: Foam, bubble: Name) -> Text {
   place = if foam.is_floating(bubble) { "floating" } else { "on the wire" }
   "{bubble}: {puffs(foam.air_in(bubble))}, {sides(foam.sides_of(bubble))}, {place}"
+}
+
+pub fn pops(count: Int) -> Text { count.with_noun("pop", "pops") }
+
+pub fn about_floating(counts: [Int]) -> Text {
+  if counts.is_empty() { return "no floating bubbles" }
+  bubbles = counts.size.with_noun("floating bubble", "floating bubbles")
+  "{bubbles}, with {listed(counts.map(count => "{count}"))} sides"
+}
+
+pub fn about_turn(events: [Event]) -> Text {
+  var joined = "", leaked = 0, gone = List<Text>()
+  for event in events {
+    match event {
+      :popped(pop) => joined = "{pop.lost} joined {pop.kept}"
+      :traded(leaks) => leaked += leaks.size
+      :vanished(bubble, _) => gone.push("{bubble}")
+    }
+  }
+
+  leaking = if leaked == 0 { "nothing" } else { puffs(leaked) }
+  vanishing = if gone.is_empty() { "" } else { " {listed(gone)} vanished." }
+  "{joined}, and {leaking} leaked.{vanishing}"
+}
+
+fn listed(items: [Text]) -> Text {
+  if items.size <= 1 { return items.join("") }
+  "{items[..items.size - 1].join(", ")} and {items[items.size - 1]}"
 }

@@ -1,0 +1,38 @@
+.brief { grid-area: brief; display: grid; gap: 1rem; margin-block: 1.75rem 1rem }
+.brief h2 { font-size: 2.5rem; font-weight: 500; line-height: 1.1 }
+
+.goal {
+  --emblem-size: 3.5rem;
+  display: flex;
+  align-items: center;
+  gap: 1rem;
+  min-height: 7.5rem;
+  padding: 0.9rem 1rem;
+  border: 1px solid var(--glass-edge);
+  border-radius: 1rem;
+  background: var(--glass);
+}
+
+.goal ul { flex: 1; display: grid; gap: 0.6rem; margin: 0; padding: 0; list-style: none }
+.goal li { display: grid; gap: 0.15rem; margin: 0; line-height: 1.3 }
+.goal small { color: var(--quiet) }
+.goal .met small { color: #8ff0bd }
+
+.controls { grid-area: controls; display: grid; gap: 1rem; align-content: start }
+
+/* Its height is reserved, so that the buttons stay put as the words change. */
+.message { display: flex; align-items: center; gap: 1rem; min-height: 5rem; line-height: 1.45 }
+.message.lost { color: #ffb3a1 }
+.message.won { --star-size: 1.6rem }
+.message.won strong { display: block; color: var(--gold) }
+
+.buttons { display: flex; gap: 0.5rem }
+.buttons > * { flex: 1; min-height: 2.75rem }
+.buttons > :not(.primary) { border-color: var(--glass-edge); background: var(--glass) }
+.buttons > :not(.primary):hover:enabled { background: var(--glass-edge) }
+
+.tally { display: flex; margin: 0.25rem 0 0; text-align: center }
+.tally div { flex: 1 }
+.tally div + div { border-inline-start: 1px solid var(--glass-edge) }
+.tally dt { color: var(--quiet); font-size: 0.8rem }
+.tally dd { margin: 0; font-size: 1.5rem; font-variant-numeric: tabular-nums }

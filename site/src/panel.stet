@@ -1,0 +1,89 @@
+// The words and buttons beside the foam.
+import icons { Icon }
+import ./emblems { Emblems, Stars }
+import ./game
+import ./goal { count_on_wire, floating_air, floating_sides }
+import ./scene
+import ./words
+
+pub view Brief() {
+  live foam = scene.drawing.foam
+  live wanted = game.puzzle.goal
+
+  <section class="brief" aria-label="Goal">
+    <hgroup><h2>{game.puzzle.title}</h2></hgroup>
+    <div class="goal">
+      <Emblems side_counts={@wanted.floating}/>
+      <ul>
+        <Demand
+          is_met={floating_sides(@foam) == @wanted.floating}
+          now={words.about_floating(floating_sides(@foam))}
+        >
+          "Leave just {words.about_floating(@wanted.floating)}"
+        </Demand>
+        if @wanted.air is some(air) {
+          <Demand
+            is_met={floating_air(@foam) == air}
+            now="{words.puffs(floating_air(@foam))} afloat"
+          >
+            "It must hold {words.puffs(air)}"
+          </Demand>
+        }
+        if @wanted.on_wire is some(count) {
+          <Demand is_met={count_on_wire(@foam) == count} now="{count_on_wire(@foam)} on the wire">
+            "Leave {count} bubbles on the wire"
+          </Demand>
+        }
+      </ul>
+    </div>
+  </section>
+}
+
+view Demand(is_met: Bool, now: Str, children: view()) {
+  <li class.met={is_met}>
+    <strong>children()</strong>
+    <small>
+      if is_met { <Icon name={icons.check}/> }
+      "Now: {now}"
+    </small>
+  </li>
+}
+
+pub view Controls() {
+  <section class="controls" aria-label="Play">
+    <div class="message {game.phase.name}" role="status"><Message/></div>
+    <div class="buttons">
+      <button disabled={game.pops == 0} on.click={game.take_back()}>
+        <Icon name={icons.undo_2}/>"Undo"
+      </button>
+      <button disabled={game.pops == 0} on.click={game.start_over()}>
+        <Icon name={icons.rotate_ccw}/>"Restart"
+      </button>
+    </div>
+    <dl class="tally">
+      <div><dt>"Pops"</dt><dd>{game.pops}</dd></div>
+      <div><dt>"Par"</dt><dd>{game.puzzle.par}</dd></div>
+      <div><dt>"Total air"</dt><dd>{scene.drawing.foam.air.values().sum()}</dd></div>
+    </dl>
+  </section>
+}
+
+view Message() {
+  match game.phase {
+    :choosing if game.last_turn.is_empty() => <p>{game.puzzle.tip}</p>
+    :choosing => <p>{words.about_turn(game.last_turn)}</p>
+    :trading => <p>"The bubbles are trading air…"</p>
+    :lost => <p>"Too few bubbles are floating, and none ever leaves the wire. Undo, or restart."</p>
+    :won => {
+      <Stars count={game.puzzle.stars_for(game.pops)}/>
+      <p>
+        <strong>"Solved in {words.pops(game.pops)}. "</strong>
+        if game.pops == game.puzzle.par {
+          "It can't be done in fewer."
+        } else {
+          "It can be done in {game.puzzle.par}."
+        }
+      </p>
+    }
+  }
+}
