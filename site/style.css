@@ -37,3 +37,7 @@
 
 .stage { grid-area: stage; position: relative; align-self: center }
 .stage canvas { display: block; width: 100%; aspect-ratio: 1 }
+
+dialog { max-width: calc(100vw - 1.5rem); border: 1px solid var(--glass-edge); background: #131836 }
+dialog header { display: flex; align-items: center; gap: 1rem }
+dialog h2 { flex: 1; font-size: 1.75rem; font-weight: 500 }

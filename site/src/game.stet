@@ -1,6 +1,8 @@
 // The puzzle that's being played, and the player's moves.
+import router
 import extra/undo
 import ./plan { foam_of }
+import ./progress
 import ./puzzles
 import ./scene
 import ./sketch { Sketch }
@@ -9,6 +11,10 @@ import ./turn { Event, Pop, can_pop, play }
 pub type Phase = choosing | trading | won | lost
 
 pub var puzzle = puzzles.all[0]
+
+// Puzzles are numbered from 1.
+pub var number = 1
+
 pub var pops = 0
 pub var last_turn = List<Event>()
 
@@ -31,12 +37,27 @@ pub live phase: Phase = if scene.act_out.running {
 // A lost foam can still be popped, for the pleasure of it.
 pub live is_ready = @phase is :choosing | :lost
 
+live requested_number = router.query("puzzle")?.to_int()
+
+task follow_address {
+  restart on @requested_number
+
+  @number = match @requested_number {
+    some(asked) if 1 <= asked <= puzzles.all.size => asked
+    else => progress.first_unsolved()
+  }
+
+  @puzzle = puzzles.all[@number - 1]
+  start_over()
+}
+
 pub fn pop(choice: Pop) {
   if not @is_ready or not can_pop(@foam, choice) { return }
 
   @history.record(scene.drawing)
   @pops += 1
   @last_turn = play(edit @foam, choice)
+  if @puzzle.goal.is_met_by(@foam) { progress.record(@puzzle.title, @pops) }
   scene.act_out(@last_turn)
 }
 

@@ -1,4 +1,6 @@
 .brief { grid-area: brief; display: grid; gap: 1rem; margin-block: 1.75rem 1rem }
+.brief header { display: grid; justify-items: start; gap: 0.6rem }
+.browse { border-radius: 2rem }
 .brief h2 { font-size: 2.5rem; font-weight: 500; line-height: 1.1 }
 
 .goal {
@@ -28,8 +30,8 @@
 
 .buttons { display: flex; gap: 0.5rem }
 .buttons > * { flex: 1; min-height: 2.75rem }
-.buttons > :not(.primary) { border-color: var(--glass-edge); background: var(--glass) }
-.buttons > :not(.primary):hover:enabled { background: var(--glass-edge) }
+button { border-color: var(--glass-edge); background: var(--glass) }
+button:hover:enabled { background: var(--glass-edge) }
 
 .tally { display: flex; margin: 0.25rem 0 0; text-align: center }
 .tally div { flex: 1 }

@@ -3,15 +3,21 @@ import icons { Icon }
 import ./emblems { Emblems, Stars }
 import ./game
 import ./goal { count_on_wire, floating_air, floating_sides }
+import ./puzzles
 import ./scene
 import ./words
 
-pub view Brief() {
+pub view Brief(on.browse) {
   live foam = scene.drawing.foam
   live wanted = game.puzzle.goal
 
   <section class="brief" aria-label="Goal">
-    <hgroup><h2>{game.puzzle.title}</h2></hgroup>
+    <header>
+      <button class="browse" aria-haspopup="dialog" on.click={on.browse()}>
+        <Icon name={icons.layout_grid}/>"Puzzle {game.number} of {puzzles.all.size}"
+      </button>
+      <h2>{game.puzzle.title}</h2>
+    </header>
     <div class="goal">
       <Emblems side_counts={@wanted.floating}/>
       <ul>
@@ -59,6 +65,11 @@ pub view Controls() {
       <button disabled={game.pops == 0} on.click={game.start_over()}>
         <Icon name={icons.rotate_ccw}/>"Restart"
       </button>
+      if game.phase == :won and game.number < puzzles.all.size {
+        <a class="button primary" href="?puzzle={game.number + 1}" autofocus>
+          "Next"<Icon name={icons.arrow_right}/>
+        </a>
+      }
     </div>
     <dl class="tally">
       <div><dt>"Pops"</dt><dd>{game.pops}</dd></div>

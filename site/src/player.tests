@@ -7,10 +7,11 @@ import ./puzzles
 import ./sketch { Sketch }
 import ./walls { Name }
 
-// Frames are slow to paint without a GPU, so the tests ask for few.
+// Frames are slow to paint without a GPU, so the tests ask for few, in a small window.
 pub fn open_game(address: Str = "/") -> BrowserTab {
   tab = open_blank_tab()
   tab.set_frame_rate(10)
+  tab.resize(840, 560)
   tab.visit(address)
   tab
 }

@@ -1,0 +1,32 @@
+// A dialog that lists the puzzles, with the stars that each has earned.
+import icons { Icon }
+import widgets/dialog
+import ./emblems { Emblems, Stars }
+import ./game
+import ./progress { stars_of }
+import ./puzzles
+
+pub view Picker(on.close) {
+  <dialog.Dialog class="picker" aria-label="Choose a puzzle" on.close={on.close()}>
+    <header>
+      <h2>"Puzzles"</h2>
+      <p>"{puzzles.all.sum(it => stars_of(it))} of {3 * puzzles.all.size} stars"</p>
+      <button class="ghost icon" aria-label="Close" on.click={on.close()}>
+        <Icon name={icons.x}/>
+      </button>
+    </header>
+    <nav aria-label="Puzzles by number">
+      for i, puzzle in puzzles.all key i {
+        <a
+          href="?puzzle={i + 1}"
+          aria-current={if game.number == i + 1 { "page" }}
+          on.click={on.close()}
+        >
+          <Emblems side_counts={puzzle.goal.floating}/>
+          <span>"{i + 1}. {puzzle.title}"</span>
+          <Stars count={stars_of(puzzle)}/>
+        </a>
+      }
+    </nav>
+  </dialog.Dialog>
+}

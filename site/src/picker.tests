@@ -1,0 +1,49 @@
+import test_tabs { BrowserTab, css, wait }
+import ./player { begin_pop, bubbles, message, open_game, pop, tally }
+
+with test_tabs
+
+fn title(tab: BrowserTab) -> Text { tab.texts(css(".brief h2")).join("") }
+
+test "Next opens the next puzzle, and a later visit begins at the first that's unsolved" {
+  tab = open_game()
+  pop(tab, "BC")
+  expect title(tab) == "First Pop"
+  tab.click("Next")
+  expect title(tab) == "Last Breath" and tally(tab) == ["Pops 0", "Par 1", "Total air 44"]
+  tab.visit("/")
+  expect title(tab) == "Last Breath"
+}
+
+test "choosing a puzzle in the middle of a turn leaves nothing of the old game" {
+  tab = open_game()
+  begin_pop(tab, "AB")
+  tab.click("Puzzle 1 of 15")
+  tab.click(css("a", showing: "Twins"))
+  wait(2s)
+  expect title(tab) == "Twins" and tab.address() == "/?puzzle=3"
+  expect bubbles(tab).size == 8 and tab.is_disabled("Undo")
+  tab.back()
+  expect title(tab) == "First Pop"
+}
+
+test "an address that names no puzzle opens the first" {
+  tab = open_game()
+  for address in ["/?puzzle=0", "/?puzzle=16", "/?puzzle=soap"] {
+    tab.visit(address)
+    expect title(tab) == "First Pop"
+  }
+}
+
+test "the best score is kept, even when another tab then does worse" {
+  (first, second) = (open_game("/?puzzle=2"), open_game("/?puzzle=2"))
+  pop(first, "AE", lasting: 4s)
+  for pair in ["AD", "BC"] { pop(second, pair, lasting: 4s) }
+  expect message(second) == "Solved in 2 pops. It can be done in 1."
+  expect second.name_of(css(".message .stars")) == "2 of 3 stars"
+
+  second.reload()
+  second.click("Puzzle 2 of 15")
+  expect second.is_visible("3 of 45 stars")
+  expect second.name_of(css("a[aria-current] .stars")) == "3 of 3 stars"
+}
