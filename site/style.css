@@ -12,6 +12,9 @@
   --glass-edge: rgb(255 255 255 / 0.12);
 }
 
+h1, h2 { margin: 0; font-family: var(--font-heading); font-weight: 500 }
+p { margin: 0 }
+
 /* The foam is as large as the window allows, and everything else goes in a column beside it. */
 .game {
   display: grid;
@@ -33,11 +36,12 @@
 }
 
 .masthead { grid-area: masthead }
-.masthead h1 { font-size: 1.3rem; font-weight: 500; color: #f0b98a }
+.masthead h1 { font-size: 1.4rem; color: #f0b98a }
 
-.stage { grid-area: stage; position: relative; align-self: center }
-.stage canvas { display: block; width: 100%; aspect-ratio: 1 }
+.stage { grid-area: stage; position: relative; align-self: center; -webkit-tap-highlight-color: transparent }
+.stage canvas { display: block; width: 100%; aspect-ratio: 1; touch-action: manipulation }
+.stage canvas.aiming { cursor: pointer }
 
 dialog { max-width: calc(100vw - 1.5rem); border: 1px solid var(--glass-edge); background: #131836 }
 dialog header { display: flex; align-items: center; gap: 1rem }
-dialog h2 { flex: 1; font-size: 1.75rem; font-weight: 500 }
+dialog h2 { flex: 1; font-size: 1.9rem }

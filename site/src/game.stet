@@ -18,6 +18,9 @@ pub var number = 1
 pub var pops = 0
 pub var last_turn = List<Event>()
 
+// The pop that the player is pointing at, but hasn't made.
+pub var aim: Pop? = none
+
 // The foam at the end of the latest turn, which the scene may still be catching up with.
 pub var foam = foam_of(puzzles.all[0].plan)
 
@@ -51,11 +54,16 @@ task follow_address {
   start_over()
 }
 
+pub fn aim_at(choice: Pop?) {
+  @aim = if @is_ready { choice } else { none }
+}
+
 pub fn pop(choice: Pop) {
   if not @is_ready or not can_pop(@foam, choice) { return }
 
   @history.record(scene.drawing)
   @pops += 1
+  @aim = none
   @last_turn = play(edit @foam, choice)
   if @puzzle.goal.is_met_by(@foam) { progress.record(@puzzle.title, @pops) }
   scene.act_out(@last_turn)
@@ -75,5 +83,6 @@ fn resume(take drawing: Sketch, pops_so_far: Int) {
   @foam = drawing.foam
   @pops = pops_so_far
   @last_turn = []
+  @aim = none
   scene.show(drawing)
 }

@@ -1,39 +1,57 @@
 // Paints one frame of the page's canvas.
 import browser
-import ./paint_foam { paint_bubble, paint_film, paint_label, paint_wire }
+import ./curve { Curve }
+import ./forecast { Forecast }
 import ./ink { Pen }
+import ./paint_foam { paint_bubble, paint_film, paint_wire }
+import ./paint_marks { paint_arrow, paint_chosen_film, paint_label }
 import ./shape { shape_of }
 import ./sketch { Sketch }
-import ./turn { can_pop, pop_of }
+import ./turn { Pop, can_pop, pop_of }
 
 // The canvas shows this far from the center each way, which leaves a margin round the wire.
 pub const reach = 1.08
 
-pub fn paint(pen: Pen, sketch: Sketch, seconds: F64) {
+// `aim` is the pop that the player is thinking of.
+pub fn paint(pen: Pen, drawing: Sketch, aim: Pop?, seconds: F64) {
+  clear(pen)
+
+  outlook = Forecast(drawing.foam, aim)
+  bubbles =
+    drawing.foam.bubbles().map(name => (shape_of(drawing.curves, name), outlook.label_for(name)))
+  for (region, label) in bubbles { paint_bubble(pen, region, label, seconds) }
+
+  paint_films(pen, drawing, outlook.pop)
+  paint_wire(pen)
+  paint_arrows(pen, drawing.curves, outlook)
+  for (region, label) in bubbles { paint_label(pen, region, label) }
+}
+
+fn clear(pen: Pen) {
   half = F64(pen.canvas.width) / 2.0
   pen.set_transform(half / reach, 0, 0, half / reach, half, half)
   pen.clear_rect(-reach, -reach, 2.0 * reach, 2.0 * reach)
   pen.line_cap = :round
   pen.line_join = :round
+}
 
-  foam = sketch.foam
-  shapes = Map.of(foam.bubbles(), bubble => (bubble, shape_of(sketch.curves, bubble)))
-  for bubble, shape in shapes {
-    paint_bubble(pen, shape, foam.sides_of(bubble), 0.35 * seconds + F64(Int(bubble)))
+fn paint_films(pen: Pen, drawing: Sketch, chosen: Pop?) {
+  for film in drawing.curves {
+    pop = pop_of(film.wall) else continue
+    if chosen == pop {
+      paint_chosen_film(pen, film)
+    } else {
+      paint_film(pen, film, can_pop(drawing.foam, pop))
+    }
   }
+}
 
-  for curve in sketch.curves {
-    if pop_of(curve.wall) is some(pop) { paint_film(pen, curve, can_pop(foam, pop)) }
-  }
-
-  paint_wire(pen)
-  for bubble, shape in shapes {
-    paint_label(
-      pen,
-      shape,
-      bubble,
-      foam.air_in(bubble),
-      foam.sides_of(bubble).with_noun("side", "sides"),
-    )
+// A spliced wall keeps the id and the direction of one of its pieces, so its arrow goes on that
+// one.
+fn paint_arrows(pen: Pen, curves: [Curve], outlook: Forecast) {
+  for film in curves {
+    leak = outlook.leaks.first_where(it => it.film == film.wall.id) else continue
+    is_leftward = outlook.foam.walls.any(wall => wall.id == leak.film and wall.left == leak.to)
+    paint_arrow(pen, film, is_leftward)
   }
 }

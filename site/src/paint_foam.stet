@@ -1,9 +1,9 @@
 // Paints the bubbles, their films and the wire.
 import browser
 import math { pi }
-import ./walls { Name }
 import ./colors { hue_for }
 import ./curve { Curve }
+import ./forecast { Label }
 import ./ink { Pen, dot, stroke, trace_circle, trace_line, write }
 import ./point { Point }
 import ./shape { Shape }
@@ -17,29 +17,31 @@ const glint_stops = [
   (0.06, 0.0), (0.125, 0.22), (0.19, 0.0), (0.52, 0.0), (0.625, 0.75), (0.73, 0.0),
 ]
 
-// `swirl` is an angle that turns the colors round the rim.
-pub fn paint_bubble(pen: Pen, shape: Shape, sides: Int, swirl: F64) {
+// The goal is always about the floating bubbles, so those on the wire are fainter.
+pub fn paint_bubble(pen: Pen, shape: Shape, label: Label, seconds: F64) {
+  hue = hue_for(label.sides)
+  swirl = 0.5 * seconds + F64(Int(label.name))
+  strength = if label.is_floating { 1.0 } else { 0.62 }
   sheen = pen.create_conic_gradient(swirl, shape.heart.x, shape.heart.y)
   for i, shift in [0, 30, 4, -28, 16, -20, 0] {
-    sheen.add_color_stop(F64(i) / 6.0, "hsl({hue_for(sides) + shift} 100% 77%)")
+    sheen.add_color_stop(F64(i) / 6.0, "hsl({hue + shift} 100% 74% / {strength})")
   }
 
   trace_line(pen, shape.outline)
   pen.fill_style = sheen
   pen.fill()
-  paint_depth(pen, shape, hue_for(sides))
+  paint_depth(pen, shape, hue, label.is_floating)
   paint_glint(pen, shape)
 }
 
 // Darkens the middle of the traced bubble, in an oval that has the bubble's own proportions, so
 // that the sheen is left only round the rim.
-fn paint_depth(pen: Pen, shape: Shape, hue: Int) {
+fn paint_depth(pen: Pen, shape: Shape, hue: Int, is_floating: Bool) {
   oval = shape.oval()
   depth = pen.create_radial_gradient(0, 0, 0, 0, 0, 1.16)
-  for (at, light, alpha) in [
-    (0.1, 21, 1.0), (0.45, 23, 0.94), (0.68, 28, 0.76), (0.85, 42, 0.45), (1.0, 60, 0.1),
-  ] {
-    depth.add_color_stop(at, "hsl({hue} 48% {light}% / {alpha})")
+  color: Text = if is_floating { "{hue} 62% 36%" } else { "232 50% 15%" }
+  for (at, alpha) in [(0.1, 0.92), (0.45, 0.86), (0.68, 0.7), (0.85, 0.4), (1.0, 0.05)] {
+    depth.add_color_stop(at, "hsl({color} / {alpha})")
   }
 
   pen.save()
@@ -80,16 +82,6 @@ pub fn paint_film(pen: Pen, curve: Curve, can_pop: Bool) {
     stroke(pen, "#c5d0e6", 0.024)
     stroke(pen, "#222a45", 0.014)
   }
-}
-
-pub fn paint_label(pen: Pen, shape: Shape, name: Name, air: Int, caption: Str) {
-  size = (shape.inner_radius() * 0.7).clamp(0.085, 0.135)
-  center = shape.heart - Point { y: size * 0.16 }
-  beside = Point { x: size * (0.36 * F64("{air}".size) + 0.28) }
-  small = max(size * 0.4, 0.05)
-  write(pen, "{air}", center, size, "white")
-  write(pen, "{name}", center - beside, small, "#ffffffb0")
-  write(pen, caption, center + Point { y: size * 0.76 }, small, "#ffffffd8")
 }
 
 pub fn paint_wire(pen: Pen) {

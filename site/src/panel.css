@@ -1,7 +1,7 @@
 .brief { grid-area: brief; display: grid; gap: 1rem; margin-block: 1.75rem 1rem }
 .brief header { display: grid; justify-items: start; gap: 0.6rem }
 .browse { border-radius: 2rem }
-.brief h2 { font-size: 2.5rem; font-weight: 500; line-height: 1.1 }
+.brief h2 { font-size: 2.75rem; line-height: 1.1 }
 
 .goal {
   --emblem-size: 3.5rem;
@@ -17,7 +17,7 @@
 
 .goal ul { flex: 1; display: grid; gap: 0.6rem; margin: 0; padding: 0; list-style: none }
 .goal li { display: grid; gap: 0.15rem; margin: 0; line-height: 1.3 }
-.goal small { color: var(--quiet) }
+.goal small { display: flex; align-items: center; gap: 0.3em; color: var(--quiet) }
 .goal .met small { color: #8ff0bd }
 
 .controls { grid-area: controls; display: grid; gap: 1rem; align-content: start }
@@ -27,6 +27,8 @@
 .message.lost { color: #ffb3a1 }
 .message.won { --star-size: 1.6rem }
 .message.won strong { display: block; color: var(--gold) }
+.for-fingers { color: var(--gold) }
+@media (hover: hover) { .for-fingers { display: none } }
 
 .buttons { display: flex; gap: 0.5rem }
 .buttons > * { flex: 1; min-height: 2.75rem }

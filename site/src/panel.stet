@@ -1,6 +1,7 @@
 // The words and buttons beside the foam.
 import icons { Icon }
 import ./emblems { Emblems, Stars }
+import ./forecast { Forecast }
 import ./game
 import ./goal { count_on_wire, floating_air, floating_sides }
 import ./puzzles
@@ -80,6 +81,17 @@ pub view Controls() {
 }
 
 view Message() {
+  if game.aim is not none {
+    outlook = Forecast(game.foam, game.aim)
+    <p>
+      {outlook.in_words()}
+      if outlook.pop is not none {
+        <strong class="for-fingers">" Tap the film again to pop it."</strong>
+      }
+    </p>
+    return
+  }
+
   match game.phase {
     :choosing if game.last_turn.is_empty() => <p>{game.puzzle.tip}</p>
     :choosing => <p>{words.about_turn(game.last_turn)}</p>

@@ -1,5 +1,5 @@
 // Steps and questions for the page tests to share.
-import test_tabs { BrowserTab, css, open_blank_tab, wait }
+import test_tabs { BrowserTab, TestColor, css, open_blank_tab, wait }
 import ./paint { reach }
 import ./plan { foam_of }
 import ./point { Point }
@@ -51,6 +51,17 @@ pub fn pixel_of(tab: BrowserTab, at: Point) -> Point {
 pub fn point_at(tab: BrowserTab, at: Point) {
   pixel = pixel_of(tab, at)
   tab.point_at(css("canvas"), pixel.x, pixel.y)
+}
+
+pub fn tap_at(tab: BrowserTab, at: Point) {
+  pixel = pixel_of(tab, at)
+  tab.finger_down(css("canvas"), pixel.x, pixel.y)
+  tab.finger_up()
+}
+
+pub fn color_at(tab: BrowserTab, at: Point) -> TestColor {
+  pixel = pixel_of(tab, at)
+  tab.color_at(css("canvas"), pixel.x, pixel.y)
 }
 
 pub fn click_at(tab: BrowserTab, at: Point) {

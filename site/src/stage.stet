@@ -5,18 +5,23 @@ import ./game
 import ./paint { paint, reach }
 import ./point { Point }
 import ./scene
-import ./turn { pop_of }
-import ./walls { Wall }
+import ./turn { Pop, can_pop, pop_of }
 import ./words
 
 pub view Stage() {
+  // Not every browser says on the click itself that it came from a finger.
+  var is_finger = false
   live foam = scene.drawing.foam
 
   <canvas
     role="img"
     aria-label="A foam of {@foam.air.size.with_noun("bubble", "bubbles")} in a wire ring"
     on.mount={await animate(element)}
-    on.click={click(event)}
+    class.aiming={game.aim is some(pop) and can_pop(@foam, pop)}
+    on.pointermove={if not event.touch { game.aim_at(pop_under(event)) }}
+    on.pointerleave={if not event.touch { game.aim_at(none) }}
+    on.pointerdown={@is_finger = event.touch}
+    on.click={choose(pop_under(event), @is_finger)}
   ></canvas>
 
   // These give a screen reader what the canvas shows.
@@ -31,26 +36,29 @@ pub view Stage() {
   </div>
 }
 
-fn click(event: PointerEvent) {
-  film = film_under(event) else return
-  game.pop(pop_of(film) else return)
+// A finger can't hover, so its first tap on a film only aims.
+fn choose(choice: Pop?, is_finger: Bool) {
+  is_sure = not is_finger or choice == game.aim
+  game.aim_at(choice)
+  if is_sure and choice is some(pop) { game.pop(pop) }
 }
 
-fn film_under(event: PointerEvent) -> Wall? {
+fn pop_under(event: PointerEvent) -> Pop? {
   at = Point { x: event.x / event.width - 0.5, y: event.y / event.height - 0.5 } * (2.0 * reach)
-  film_near(scene.drawing.curves, at)
+  pop_of(try film_near(scene.drawing.curves, at))
 }
 
 fn animate(canvas: HTMLCanvasElement) {
   pen = canvas.get_context("2d") else return
-  var last_frame = await Window.next_frame()
+  var last_frame = await Window.next_frame(), last_aim = game.aim
   loop {
     now = await Window.next_frame()
-    is_stale = sharpen(canvas) or scene.is_moving
+    is_stale = sharpen(canvas) or scene.is_moving or game.aim != last_aim
 
     // A hidden tab gets no frames, so a long gap counts as a short one.
     if scene.is_moving { scene.advance(min(now - last_frame, 100.0) / 1000.0) }
-    if is_stale { paint(pen, scene.drawing, scene.clock) }
+    if is_stale { paint(pen, scene.drawing, game.aim, scene.clock) }
+    last_aim = game.aim
     last_frame = now
   }
 }

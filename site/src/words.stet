@@ -1,6 +1,6 @@
 // The sentences that the page says about a foam.
 import ./foam { Foam }
-import ./turn { Event }
+import ./turn { Event, Pop }
 import ./walls { Name }
 
 pub fn puffs(count: Int) -> Text { count.with_noun("puff", "puffs") }
@@ -18,6 +18,14 @@ pub fn about_floating(counts: [Int]) -> Text {
   if counts.is_empty() { return "no floating bubbles" }
   bubbles = counts.size.with_noun("floating bubble", "floating bubbles")
   "{bubbles}, with {listed(counts.map(count => "{count}"))} sides"
+}
+
+// `joined` is the foam just after the pop.
+pub fn about_pop(joined: Foam, pop: Pop, emptied: [Name]) -> Text {
+  size = "{puffs(joined.air_in(pop.kept))} and {sides(joined.sides_of(pop.kept))}"
+  names = listed(emptied.map(name => "{name}"))
+  vanishing = if emptied.is_empty() { "" } else { " {names} would vanish." }
+  "{pop.kept} and {pop.lost} would join, with {size}.{vanishing}"
 }
 
 pub fn about_turn(events: [Event]) -> Text {

@@ -1,0 +1,45 @@
+import test_tabs { BrowserTab, css, wait }
+import ./player { bubbles, color_at, message, middle_of_film, open_game, point_at, settled, tap_at }
+
+with test_tabs
+
+fn is_white(tab: BrowserTab, at: Point) -> Bool {
+  color = color_at(tab, at)
+  min(color.r, min(color.g, color.b)) > 235
+}
+
+test "pointing at a film foretells its pop in words, colors and arrows, until the pointer leaves" {
+  (tab, drawing) = (open_game(), settled(1))
+  wait(2s)
+
+  // C would be left with three sides, and leak into D, which has four.
+  film = middle_of_film(drawing, 'C', 'D')
+  toward_d = film.direction().turned_left()
+  (arrow_tip, inside_c) = (film + toward_d * 0.018, film - toward_d * 0.08)
+  pink = color_at(tab, inside_c)
+  expect not is_white(tab, arrow_tip)
+
+  point_at(tab, middle_of_film(drawing, 'A', 'B'))
+  wait(200ms)
+  expect message(tab).starts_with("A and B would join, with 15 puffs and 5 sides.")
+  expect is_white(tab, arrow_tip) and not is_white(tab, film - toward_d * 0.018)
+  expect color_at(tab, inside_c).b < pink.b - 10
+
+  tab.hover(css("h1"))
+  wait(200ms)
+  expect message(tab).starts_with("The middle bubble has five sides.")
+  expect not is_white(tab, arrow_tip) and bubbles(tab).size == 6
+}
+
+test "a finger pops a film only by tapping it twice running" {
+  (tab, drawing) = (open_game(), settled(1))
+  wait(2s)
+  tap_at(tab, middle_of_film(drawing, 'A', 'B'))
+  tap_at(tab, middle_of_film(drawing, 'D', 'E'))
+  tap_at(tab, Point {})
+  tap_at(tab, middle_of_film(drawing, 'D', 'E'))
+  expect message(tab).starts_with("D and E would join, with 12 puffs and 4 sides.")
+  expect bubbles(tab).size == 6
+  tap_at(tab, middle_of_film(drawing, 'D', 'E'))
+  expect bubbles(tab).has("D: 12 puffs, 4 sides, on the wire")
+}
