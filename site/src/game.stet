@@ -65,8 +65,9 @@ pub fn pop(choice: Pop) {
   @pops += 1
   @aim = none
   @last_turn = play(edit @foam, choice)
-  if @puzzle.goal.is_met_by(@foam) { progress.record(@puzzle.title, @pops) }
-  scene.act_out(@last_turn)
+  is_win = @puzzle.goal.is_met_by(@foam)
+  if is_win { progress.record(@puzzle.title, @pops) }
+  scene.act_out(@last_turn, is_win)
 }
 
 pub fn take_back() {

@@ -5,6 +5,8 @@ import ./forecast { Forecast }
 import ./ink { Pen }
 import ./paint_foam { paint_bubble, paint_film, paint_wire }
 import ./paint_marks { paint_arrow, paint_chosen_film, paint_label }
+import ./paint_sparks { paint_spark }
+import ./sparks { Spark }
 import ./shape { shape_of }
 import ./sketch { Sketch }
 import ./turn { Pop, can_pop, pop_of }
@@ -13,7 +15,7 @@ import ./turn { Pop, can_pop, pop_of }
 pub const reach = 1.08
 
 // `aim` is the pop that the player is thinking of.
-pub fn paint(pen: Pen, drawing: Sketch, aim: Pop?, seconds: F64) {
+pub fn paint(pen: Pen, drawing: Sketch, aim: Pop?, flying: [Spark], seconds: F64) {
   clear(pen)
 
   outlook = Forecast(drawing.foam, aim)
@@ -24,6 +26,7 @@ pub fn paint(pen: Pen, drawing: Sketch, aim: Pop?, seconds: F64) {
   paint_films(pen, drawing, outlook.pop)
   paint_wire(pen)
   paint_arrows(pen, drawing.curves, outlook)
+  for spark in flying { paint_spark(pen, spark) }
   for (region, label) in bubbles { paint_label(pen, region, label) }
 }
 

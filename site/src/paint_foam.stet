@@ -21,10 +21,10 @@ const glint_stops = [
 pub fn paint_bubble(pen: Pen, shape: Shape, label: Label, seconds: F64) {
   hue = hue_for(label.sides)
   swirl = 0.5 * seconds + F64(Int(label.name))
-  strength = if label.is_floating { 1.0 } else { 0.62 }
+  lightness = if label.is_floating { 78 } else { 66 }
   sheen = pen.create_conic_gradient(swirl, shape.heart.x, shape.heart.y)
   for i, shift in [0, 30, 4, -28, 16, -20, 0] {
-    sheen.add_color_stop(F64(i) / 6.0, "hsl({hue + shift} 100% 74% / {strength})")
+    sheen.add_color_stop(F64(i) / 6.0, "hsl({hue + shift} 100% {lightness}%)")
   }
 
   trace_line(pen, shape.outline)
@@ -56,11 +56,12 @@ fn paint_depth(pen: Pen, shape: Shape, hue: Int, is_floating: Bool) {
 // A reflection that follows the outline, on the side that faces a light at the upper left.
 fn paint_glint(pen: Pen, shape: Shape) {
   (heart, count) = (shape.heart, shape.outline.size)
+  inset = min(0.04, shape.inner_radius() / 4.0)
   rounded = List.filled_by(count, i => {
     var sum = Point {}
     for j in 0..7 { sum += shape.outline[(i + j) % count] }
-    at = sum / 7.0
-    at + (heart - at).direction() * 0.045
+    inward = (shape.outline[(i + 6) % count] - shape.outline[i]).turned_left().direction()
+    sum / 7.0 + inward * inset
   })
 
   glint = pen.create_conic_gradient(0, heart.x, heart.y)

@@ -49,10 +49,10 @@ pub fn paint_chosen_film(pen: Pen, film: Curve) {
 
 // An arrowhead on the middle of a film, which points into the bubble that gains.
 pub fn paint_arrow(pen: Pen, film: Curve, is_leftward: Bool) {
-  along = (film.bead_at(0.55).at - film.bead_at(0.45).at).direction() * 0.028
+  along = (film.bead_at(0.55).at - film.bead_at(0.45).at).direction() * 0.024
   forward = along.turned_left() * (if is_leftward { 1.0 } else { -1.0 })
-  base = film.middle() - forward * 0.7
-  trace_line(pen, [base + along, base + forward * 2.1, base - along, base + forward * 0.5])
+  base = film.middle() - forward * 0.45
+  trace_line(pen, [base + along, base + forward * 1.8, base - along])
   pen.close_path()
   stroke(pen, "#171433", 0.014)
   pen.fill_style = "white"

@@ -14,8 +14,7 @@ pub view Stage() {
   live foam = scene.drawing.foam
 
   <canvas
-    role="img"
-    aria-label="A foam of {@foam.air.size.with_noun("bubble", "bubbles")} in a wire ring"
+    role="presentation"
     on.mount={await animate(element)}
     class.aiming={game.aim is some(pop) and can_pop(@foam, pop)}
     on.pointermove={if not event.touch { game.aim_at(pop_under(event)) }}
@@ -57,7 +56,10 @@ fn animate(canvas: HTMLCanvasElement) {
 
     // A hidden tab gets no frames, so a long gap counts as a short one.
     if scene.is_moving { scene.advance(min(now - last_frame, 100.0) / 1000.0) }
-    if is_stale { paint(pen, scene.drawing, game.aim, scene.clock) }
+    if is_stale {
+      paint(pen, scene.drawing, game.aim, scene.flying, scene.clock)
+    }
+
     last_aim = game.aim
     last_frame = now
   }
