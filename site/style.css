@@ -4,6 +4,7 @@
 
 :root {
   --radius: 12px;
+  --font-size: 15px;
   --font-sans: ui-rounded, system-ui, sans-serif;
   --font-heading: "Iowan Old Style", Palatino, Georgia, "Liberation Serif", serif;
   --quiet: #aab4d4;
@@ -35,12 +36,14 @@ p { margin: 0 }
     #090c1d;
 }
 
-.masthead { grid-area: masthead }
-.masthead h1 { font-size: 1.4rem; color: #f0b98a }
+.masthead { grid-area: masthead; display: flex; align-items: center; gap: 0.25rem }
+.masthead button svg { width: 1.25rem; height: 1.25rem }
+.masthead h1 { flex: 1; font-size: 1.4rem; color: #f0b98a }
 
 .stage { grid-area: stage; position: relative; align-self: center; -webkit-tap-highlight-color: transparent }
 .stage canvas { display: block; width: 100%; aspect-ratio: 1; touch-action: manipulation }
 .stage canvas.aiming { cursor: pointer }
+.stage:has(:focus-visible) { border-radius: 50%; outline: 2px dotted var(--ring); outline-offset: -0.25rem }
 
 dialog { max-width: calc(100vw - 1.5rem); border: 1px solid var(--glass-edge); background: #131836 }
 dialog header { display: flex; align-items: center; gap: 1rem }

@@ -1,18 +1,44 @@
 // Finds the film that the player means.
 import ./curve { Curve }
 import ./point { Point }
-import ./walls { Wall }
+import ./sketch { Sketch }
+import ./turn { Pop, can_pop, pop_of }
 
 // A film this near the pointer counts as pointed at. It's about a fingertip on a phone.
 const pointer_reach = 0.12
 
-pub fn film_near(curves: [Curve], at: Point) -> Wall? {
-  nearest = try films(curves).min_by(film => distance(film, at))
-  if distance(nearest, at) <= pointer_reach { nearest.wall } else { none }
-}
+data Target { pop: Pop, at: Point }
 
-fn films(curves: [Curve]) -> List<Curve> { curves.filter(curve => curve.wall.is_film()) }
+pub fn pop_near(drawing: Sketch, at: Point) -> Pop? {
+  films = drawing.curves.filter(it => it.wall.is_film())
+  nearest = try films.min_by(film => distance(film, at))
+  if distance(nearest, at) <= pointer_reach { pop_of(nearest.wall) } else { none }
+}
 
 fn distance(film: Curve, at: Point) -> F64 {
   film.beads.map(bead => bead.at.distance_to(at)).min() else F64.infinity()
 }
+
+// Where an arrow key moves the aim. With no aim yet, it starts at the film nearest the middle.
+pub fn pop_beyond(drawing: Sketch, aim: Pop?, heading: Point) -> Pop? {
+  all = targets(drawing)
+  start = all.first_where(it => aim == it.pop) else return all.min_by(it => it.at.length())?.pop
+  ahead = all.filter(it => (it.at - start.at).dot(heading) > 0.001)
+  ahead.min_by(it => detour(it.at - start.at, heading))?.pop else start.pop
+}
+
+// In a crowded spot, the arrows can pass a film by. This goes round all of them in turn.
+pub fn pop_after(drawing: Sketch, aim: Pop?) -> Pop? {
+  all = targets(drawing).sorted_by(it => it.at.angle())
+  at = all.find_where(it => aim == it.pop) else return all.first()?.pop
+  all[(at + 1) % all.size].pop
+}
+
+fn targets(drawing: Sketch) -> List<Target> {
+  drawing.curves
+    .filter_map(film => Target { pop: try pop_of(film.wall), at: film.middle() })
+    .filter(target => can_pop(drawing.foam, target.pop))
+}
+
+// A film that's off to one side counts as further away.
+fn detour(offset: Point, heading: Point) -> F64 { offset.length() + offset.cross(heading).abs() }

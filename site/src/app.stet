@@ -1,18 +1,33 @@
 // The page: the foam, with its goal and controls beside it.
+import icons { Icon }
+import widgets/tooltips
+import ./help { Help }
+import ./keys
 import ./panel { Brief, Controls }
 import ./picker { Picker }
 import ./stage { Stage }
 
 view Page() {
   var is_picking = false
+  var is_reading_rules = false
 
-  <main class="game dark">
+  <main class="game dark" on.keydown={keys.press(event)}>
     <header class="masthead">
       <h1>"Foam " <em>"in a"</em> " Wire Frame"</h1>
+      <button
+        class="ghost icon"
+        aria-label="How to play"
+        data-tip="How to play"
+        on.click={@is_reading_rules = true}
+      >
+        <Icon name={icons.circle_question_mark}/>
+      </button>
     </header>
     <Brief on.browse={@is_picking = true}/>
-    <Controls/>
     <div class="stage"><Stage/></div>
+    <Controls/>
     if @is_picking { <Picker on.close={@is_picking = false}/> }
+    if @is_reading_rules { <Help on.close={@is_reading_rules = false}/> }
+    <tooltips.Tooltips/>
   </main>
 }

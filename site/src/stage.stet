@@ -1,6 +1,6 @@
 // The canvas, the loop that moves and paints it, and the ways to choose a film on it.
 import browser
-import ./aiming { film_near }
+import ./aiming { pop_near }
 import ./game
 import ./paint { paint, reach }
 import ./point { Point }
@@ -27,10 +27,20 @@ pub view Stage() {
   <ul class="sr-only" id="bubbles" aria-label="Bubbles">
     for bubble in @foam.bubbles() { <li>{words.about_bubble(@foam, bubble)}</li> }
   </ul>
-  <div class="sr-only" role="group" aria-label="Films" tabindex="-1">
+  <div
+    class="sr-only"
+    id="films"
+    role="toolbar"
+    aria-label="Films. Aim with the arrow keys, and pop with Enter."
+    tabindex="0"
+    on.keydown.enter={pop_aim(event)}
+    on.keydown.space={pop_aim(event)}
+  >
     for wall in @foam.walls {
       pop = pop_of(wall) else continue
-      <button on.click={game.pop(pop)}>"Pop the film between {pop.kept} and {pop.lost}"</button>
+      <button tabindex="-1" on.click={game.pop(pop)}>
+        "Pop the film between {pop.kept} and {pop.lost}"
+      </button>
     }
   </div>
 }
@@ -42,9 +52,15 @@ fn choose(choice: Pop?, is_finger: Bool) {
   if is_sure and choice is some(pop) { game.pop(pop) }
 }
 
+fn pop_aim(event: KeyEvent) {
+  if not event.target_is_self { return }
+  event.prevent_default()
+  if game.aim is some(pop) { game.pop(pop) }
+}
+
 fn pop_under(event: PointerEvent) -> Pop? {
   at = Point { x: event.x / event.width - 0.5, y: event.y / event.height - 0.5 } * (2.0 * reach)
-  pop_of(try film_near(scene.drawing.curves, at))
+  pop_near(scene.drawing, at)
 }
 
 fn animate(canvas: HTMLCanvasElement) {

@@ -1,0 +1,16 @@
+.help { width: 36rem }
+strong { color: var(--gold) }
+ol, ul { display: grid; gap: 0.6rem; padding-inline-start: 1.4rem }
+details ul, details p { margin-block: 0.5rem; color: var(--quiet) }
+
+.ladder {
+  --emblem-size: min(2.9rem, 7.5vw);
+  display: flex;
+  align-items: center;
+  justify-content: space-between;
+  margin-top: 0.6rem;
+}
+
+.ladder > :global(svg) { flex: 0 1 auto; min-width: 0 }
+.rung { display: grid; place-items: center }
+.rung > :global(*) { grid-area: 1 / 1 }
