@@ -1,6 +1,7 @@
 // The puzzle that's being played, and the player's moves.
 import router
 import extra/undo
+import ./hints
 import ./plan { foam_of }
 import ./progress
 import ./puzzles
@@ -64,10 +65,17 @@ pub fn pop(choice: Pop) {
   @history.record(scene.drawing)
   @pops += 1
   @aim = none
+  hints.forget()
+
   @last_turn = play(edit @foam, choice)
   is_win = @puzzle.goal.is_met_by(@foam)
   if is_win { progress.record(@puzzle.title, @pops) }
   scene.act_out(@last_turn, is_win)
+}
+
+pub fn ask_for_hint() {
+  @aim = none
+  if @phase == :choosing { hints.think(@foam, @puzzle, @pops) }
 }
 
 pub fn take_back() {
@@ -85,5 +93,6 @@ fn resume(take drawing: Sketch, pops_so_far: Int) {
   @pops = pops_so_far
   @last_turn = []
   @aim = none
+  hints.forget()
   scene.show(drawing)
 }

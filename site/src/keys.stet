@@ -6,7 +6,7 @@ import ./point { Point }
 import ./scene
 import ./turn { Pop }
 
-pub type Action = left | right | up | down | next_film | drop_aim | undo | start_over
+pub type Action = left | right | up | down | next_film | drop_aim | undo | start_over | hint
 
 pub const commands: List<Command<Action>> = [
   Command { id: :left, label: "Aim left", keys: "left" },
@@ -17,6 +17,7 @@ pub const commands: List<Command<Action>> = [
   Command { id: :drop_aim, label: "Stop aiming", keys: "escape" },
   Command { id: :undo, label: "Undo", keys: "z" },
   Command { id: :start_over, label: "Restart", keys: "r" },
+  Command { id: :hint, label: "Hint", keys: "h" },
 ]
 
 var listener = shortcuts.Listener()
@@ -32,6 +33,7 @@ pub fn press(event: KeyEvent) {
     :drop_aim => game.aim_at(none)
     :undo => game.take_back()
     :start_over => game.start_over()
+    :hint => game.ask_for_hint()
   }
 }
 

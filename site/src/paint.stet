@@ -4,7 +4,7 @@ import ./curve { Curve }
 import ./forecast { Forecast }
 import ./ink { Pen }
 import ./paint_foam { paint_bubble, paint_film, paint_wire }
-import ./paint_marks { paint_arrow, paint_chosen_film, paint_label }
+import ./paint_marks { paint_arrow, paint_chosen_film, paint_hinted_film, paint_label }
 import ./paint_sparks { paint_spark }
 import ./sparks { Spark }
 import ./shape { shape_of }
@@ -14,16 +14,18 @@ import ./turn { Pop, can_pop, pop_of }
 // The canvas shows this far from the center each way, which leaves a margin round the wire.
 pub const reach = 1.08
 
-// `aim` is the pop that the player is thinking of.
-pub fn paint(pen: Pen, drawing: Sketch, aim: Pop?, flying: [Spark], seconds: F64) {
+// The pop that the player is thinking of, and the one that a hint suggests.
+pub data Marks { aim: Pop?, hint: Pop? }
+
+pub fn paint(pen: Pen, drawing: Sketch, marks: Marks, flying: [Spark], seconds: F64) {
   clear(pen)
 
-  outlook = Forecast(drawing.foam, aim)
+  outlook = Forecast(drawing.foam, marks.aim)
   bubbles =
     drawing.foam.bubbles().map(name => (shape_of(drawing.curves, name), outlook.label_for(name)))
   for (region, label) in bubbles { paint_bubble(pen, region, label, seconds) }
 
-  paint_films(pen, drawing, outlook.pop)
+  paint_films(pen, drawing, outlook.pop, marks.hint)
   paint_wire(pen)
   paint_arrows(pen, drawing.curves, outlook)
   for spark in flying { paint_spark(pen, spark) }
@@ -38,12 +40,13 @@ fn clear(pen: Pen) {
   pen.line_join = :round
 }
 
-fn paint_films(pen: Pen, drawing: Sketch, chosen: Pop?) {
+fn paint_films(pen: Pen, drawing: Sketch, chosen: Pop?, hint: Pop?) {
   for film in drawing.curves {
     pop = pop_of(film.wall) else continue
+    if hint == pop { paint_hinted_film(pen, film) }
     if chosen == pop {
       paint_chosen_film(pen, film)
-    } else {
+    } else if hint != pop {
       paint_film(pen, film, can_pop(drawing.foam, pop))
     }
   }

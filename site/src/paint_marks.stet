@@ -47,6 +47,12 @@ pub fn paint_chosen_film(pen: Pen, film: Curve) {
   pen.set_line_dash(List<F64>())
 }
 
+pub fn paint_hinted_film(pen: Pen, film: Curve) {
+  trace_line(pen, film.points())
+  for width in [0.085, 0.06, 0.04] { stroke(pen, "rgb(70 255 150 / 0.25)", width) }
+  stroke(pen, "#7dffb5", 0.018)
+}
+
 // An arrowhead on the middle of a film, which points into the bubble that gains.
 pub fn paint_arrow(pen: Pen, film: Curve, is_leftward: Bool) {
   along = (film.bead_at(0.55).at - film.bead_at(0.45).at).direction() * 0.024

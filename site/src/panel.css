@@ -22,14 +22,6 @@
 
 .controls { grid-area: controls; display: grid; gap: 1rem; align-content: start }
 
-/* Its height is reserved, so that the buttons stay put as the words change. */
-.message { display: flex; align-items: center; gap: 1rem; min-height: 5rem; line-height: 1.45 }
-.message.lost { color: #ffb3a1 }
-.message.won { --star-size: 1.6rem }
-.message.won strong { display: block; color: var(--gold) }
-.for-fingers { color: var(--gold) }
-@media (hover: hover) { .for-fingers { display: none } }
-
 .buttons { display: flex; gap: 0.5rem }
 .buttons > * { flex: 1; min-height: 2.75rem }
 button { border-color: var(--glass-edge); background: var(--glass) }

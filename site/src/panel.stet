@@ -1,9 +1,9 @@
 // The words and buttons beside the foam.
 import icons { Icon }
 import ./emblems { Emblems, Stars }
-import ./forecast { Forecast }
 import ./game
 import ./goal { count_on_wire, floating_air, floating_sides }
+import ./message { Message }
 import ./puzzles
 import ./scene
 import ./words
@@ -58,7 +58,7 @@ view Demand(is_met: Bool, now: Str, children: view()) {
 
 pub view Controls() {
   <section class="controls" aria-label="Play">
-    <div class="message {game.phase.name}" role="status"><Message/></div>
+    <Message/>
     <div class="buttons">
       <button disabled={game.pops == 0} on.click={game.take_back()}>
         <Icon name={icons.undo_2}/>"Undo"
@@ -70,6 +70,10 @@ pub view Controls() {
         <a class="button primary" href="?puzzle={game.number + 1}" autofocus>
           "Next"<Icon name={icons.arrow_right}/>
         </a>
+      } else {
+        <button disabled={game.phase != :choosing} on.click={game.ask_for_hint()}>
+          <Icon name={icons.lightbulb}/>"Hint"
+        </button>
       }
     </div>
     <dl class="tally">
@@ -78,35 +82,4 @@ pub view Controls() {
       <div><dt>"Total air"</dt><dd>{scene.drawing.foam.air.values().sum()}</dd></div>
     </dl>
   </section>
-}
-
-view Message() {
-  if game.aim is not none {
-    outlook = Forecast(game.foam, game.aim)
-    <p>
-      {outlook.in_words()}
-      if outlook.pop is not none {
-        <strong class="for-fingers">" Tap the film again to pop it."</strong>
-      }
-    </p>
-    return
-  }
-
-  match game.phase {
-    :choosing if game.last_turn.is_empty() => <p>{game.puzzle.tip}</p>
-    :choosing => <p>{words.about_turn(game.last_turn)}</p>
-    :trading => <p>"The bubbles are trading air…"</p>
-    :lost => <p>"Too few bubbles are floating, and none ever leaves the wire. Undo, or restart."</p>
-    :won => {
-      <Stars count={game.puzzle.stars_for(game.pops)}/>
-      <p>
-        <strong>"Solved in {words.pops(game.pops)}. "</strong>
-        if game.pops == game.puzzle.par {
-          "It can't be done in fewer."
-        } else {
-          "It can be done in {game.puzzle.par}."
-        }
-      </p>
-    }
-  }
 }

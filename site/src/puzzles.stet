@@ -1,8 +1,18 @@
 // The numbered puzzles, in the order that they're meant to be played.
 import ./goal { Goal }
+import ./turn { Pop }
 
-// `par` is the fewest pops that solve it, and `plan` is in the form that plan.stet reads.
-pub data Puzzle { title: Text, tip: Text, goal: Goal, par: Int, plan: Text }
+pub data Puzzle {
+  title: Text,
+  tip: Text,
+  goal: Goal,
+  // The fewest pops that solve it.
+  par: Int,
+  // The foam, in the form that plan.stet reads.
+  plan: Text,
+  // The first pop of a solution that's too long for a hint to find.
+  opening: Pop? = none,
+}
 
 pub const all: List<Puzzle> = [
   Puzzle {
@@ -118,6 +128,7 @@ pub const all: List<Puzzle> = [
     par: 4,
     plan: "A11:BCDEFG B10:AGMHC C15:ABHID D17:ACIJE E16:ADJKF F19:AEKLG G18:AFLMB H19:*ICBM "
       + "I14:*JDCH J13:*KEDI K16:*LFEJ L18:*MGFK M16:*HBGL",
+    opening: Pop { kept: 'A', lost: 'G' },
   },
 ]
 

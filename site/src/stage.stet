@@ -2,11 +2,14 @@
 import browser
 import ./aiming { pop_near }
 import ./game
-import ./paint { paint, reach }
+import ./hints
+import ./paint { Marks, paint, reach }
 import ./point { Point }
 import ./scene
 import ./turn { Pop, can_pop, pop_of }
 import ./words
+
+live marks = Marks { aim: game.aim, hint: hints.suggestion }
 
 pub view Stage() {
   // Not every browser says on the click itself that it came from a finger.
@@ -65,18 +68,16 @@ fn pop_under(event: PointerEvent) -> Pop? {
 
 fn animate(canvas: HTMLCanvasElement) {
   pen = canvas.get_context("2d") else return
-  var last_frame = await Window.next_frame(), last_aim = game.aim
+  var last_frame = await Window.next_frame(), last_marks = @marks
   loop {
     now = await Window.next_frame()
-    is_stale = sharpen(canvas) or scene.is_moving or game.aim != last_aim
+    is_stale = sharpen(canvas) or scene.is_moving or @marks != last_marks
 
     // A hidden tab gets no frames, so a long gap counts as a short one.
     if scene.is_moving { scene.advance(min(now - last_frame, 100.0) / 1000.0) }
-    if is_stale {
-      paint(pen, scene.drawing, game.aim, scene.flying, scene.clock)
-    }
+    if is_stale { paint(pen, scene.drawing, @marks, scene.flying, scene.clock) }
 
-    last_aim = game.aim
+    last_marks = @marks
     last_frame = now
   }
 }

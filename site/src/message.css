@@ -1,0 +1,11 @@
+/* Its height is reserved, so that the buttons stay put as the words change. */
+.message { display: flex; align-items: center; gap: 1rem; min-height: 4.5rem; line-height: 1.45 }
+strong { color: var(--gold) }
+
+.lost { color: #ffb3a1 }
+.won { --star-size: 1.6rem }
+.won strong { display: block }
+
+@media (hover: hover) {
+  .for-fingers { display: none }
+}
