@@ -1,6 +1,6 @@
 // The puzzle that's being played, and the player's moves.
-import router
 import extra/undo
+import ./address { Source }
 import ./hints
 import ./plan { foam_of }
 import ./progress
@@ -11,11 +11,8 @@ import ./turn { Event, Pop, can_pop, play }
 
 pub type Phase = choosing | trading | won | lost
 
+pub var source = Source.listed(1)
 pub var puzzle = puzzles.all[0]
-
-// Puzzles are numbered from 1.
-pub var number = 1
-
 pub var pops = 0
 pub var last_turn = List<Event>()
 
@@ -41,17 +38,11 @@ pub live phase: Phase = if scene.act_out.running {
 // A lost foam can still be popped, for the pleasure of it.
 pub live is_ready = @phase is :choosing | :lost
 
-live requested_number = router.query("puzzle")?.to_int()
-
 task follow_address {
-  restart on @requested_number
+  restart on address.requested
 
-  @number = match @requested_number {
-    some(asked) if 1 <= asked <= puzzles.all.size => asked
-    else => progress.first_unsolved()
-  }
-
-  @puzzle = puzzles.all[@number - 1]
+  @source = address.requested else :listed(progress.first_unsolved())
+  @puzzle = @source.puzzle()
   start_over()
 }
 
@@ -69,7 +60,7 @@ pub fn pop(choice: Pop) {
 
   @last_turn = play(edit @foam, choice)
   is_win = @puzzle.goal.is_met_by(@foam)
-  if is_win { progress.record(@puzzle.title, @pops) }
+  if is_win and @source is :listed(_) { progress.record(@puzzle.title, @pops) }
   scene.act_out(@last_turn, is_win)
 }
 

@@ -24,8 +24,8 @@
 
 .buttons { display: flex; gap: 0.5rem }
 .buttons > * { flex: 1; min-height: 2.75rem }
-button { border-color: var(--glass-edge); background: var(--glass) }
-button:hover:enabled { background: var(--glass-edge) }
+button:not(.primary) { border-color: var(--glass-edge); background: var(--glass) }
+button:not(.primary):hover:enabled { background: var(--glass-edge) }
 
 .tally { display: flex; margin: 0.25rem 0 0; text-align: center }
 .tally div { flex: 1 }

@@ -1,5 +1,6 @@
 // The words and buttons beside the foam.
 import icons { Icon }
+import ./address
 import ./emblems { Emblems, Stars }
 import ./game
 import ./goal { count_on_wire, floating_air, floating_sides }
@@ -15,7 +16,11 @@ pub view Brief(on.browse) {
   <section class="brief" aria-label="Goal">
     <header>
       <button class="browse" aria-haspopup="dialog" on.click={on.browse()}>
-        <Icon name={icons.layout_grid}/>"Puzzle {game.number} of {puzzles.all.size}"
+        <Icon name={icons.layout_grid}/>
+        match game.source {
+          :listed(number) => "Puzzle {number} of {puzzles.all.size}"
+          :fresh(_) => "All puzzles"
+        }
       </button>
       <h2>{game.puzzle.title}</h2>
     </header>
@@ -66,10 +71,10 @@ pub view Controls() {
       <button disabled={game.pops == 0} on.click={game.start_over()}>
         <Icon name={icons.rotate_ccw}/>"Restart"
       </button>
-      if game.phase == :won and game.number < puzzles.all.size {
-        <a class="button primary" href="?puzzle={game.number + 1}" autofocus>
+      if game.phase == :won {
+        <button class="primary" autofocus on.click={address.go_past(game.source)}>
           "Next"<Icon name={icons.arrow_right}/>
-        </a>
+        </button>
       } else {
         <button disabled={game.phase != :choosing} on.click={game.ask_for_hint()}>
           <Icon name={icons.lightbulb}/>"Hint"

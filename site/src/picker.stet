@@ -1,6 +1,7 @@
 // A dialog that lists the puzzles, with the stars that each has earned.
 import icons { Icon }
 import widgets/dialog
+import ./address
 import ./emblems { Emblems, Stars }
 import ./game
 import ./progress { stars_of }
@@ -19,7 +20,7 @@ pub view Picker(on.close) {
       for i, puzzle in puzzles.all key i {
         <a
           href="?puzzle={i + 1}"
-          aria-current={if game.number == i + 1 { "page" }}
+          aria-current={if game.source == :listed(i + 1) { "page" }}
           on.click={on.close()}
         >
           <Emblems side_counts={puzzle.goal.floating}/>
@@ -28,5 +29,16 @@ pub view Picker(on.close) {
         </a>
       }
     </nav>
+    <footer>
+      <button
+        class="primary"
+        on.click={
+          address.go_to_fresh(game.source)
+          on.close()
+        }
+      >
+        <Icon name={icons.wind}/>"Blow a fresh foam"
+      </button>
+    </footer>
   </dialog.Dialog>
 }

@@ -47,3 +47,18 @@ test "the best score is kept, even when another tab then does worse" {
   expect second.is_visible("3 of 45 stars")
   expect second.name_of(css("a[aria-current] .stars")) == "3 of 3 stars"
 }
+
+test "a fresh foam has an address that gives the same foam again" {
+  set_time_limit(120s)
+  tab = open_game()
+  tab.click("Puzzle 1 of 15")
+  tab.click("Blow a fresh foam")
+  (link, blown) = (tab.address(), bubbles(tab))
+  expect link == "/?foam={title(tab)[5..]}" and blown.size >= 10
+
+  tab.click("All puzzles")
+  tab.click("Blow a fresh foam")
+  expect bubbles(tab) != blown
+  tab.visit(link)
+  expect bubbles(tab) == blown
+}

@@ -8,13 +8,17 @@ pub const wire = '*'
 // No neighbor may come twice in a ring, so that three bubbles are enough to name a junction.
 pub data Cell { name: Name, air: Int, ring: List<Name> }
 
-// Plans are written only in this program's source, so a bad one is a bug.
+// Plans are written only by this program, so a bad one is a bug.
 pub fn read(text: Str) -> List<Cell> {
   text.words().list().map(word => {
     (head, some(ring)) = word.cut(':') else panic("a cell has no ring")
     air = head[1..].to_int() else panic("a cell has no air")
     Cell { name: Char(head[0]), air, ring: ring.bytes.map(letter => Char(letter)) }
   })
+}
+
+pub fn write(cells: [Cell]) -> Text {
+  cells.map(cell => "{cell.name}{cell.air}:{cell.ring.map(name => "{name}").join("")}").join(" ")
 }
 
 pub fn build(cells: [Cell]) -> Foam {

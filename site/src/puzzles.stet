@@ -82,7 +82,7 @@ pub const all: List<Puzzle> = [
     plan: "A7:BCDE B9:AEIFC C11:ABFGD D10:ACGHE E10:ADHIB F6:*GCBI G5:*HDCF H5:*IEDG I7:*FBEH",
   },
   Puzzle {
-    title: "Three, Four, Five",
+    title: "Staircase",
     tip: "When a bubble vanishes, its neighbor with the most sides takes its place.",
     goal: Goal { floating: [3, 4, 5] },
     par: 2,
