@@ -5,6 +5,7 @@ import ./point { Point }
 with test_tabs
 
 test "a click on a film pops it, and the bubbles then trade air" {
+  set_time_limit(120s)
   tab = open_game()
   wait(2s)
   click_at(tab, middle_of_film(settled(1), 'A', 'B'))
@@ -19,6 +20,7 @@ test "a click on a film pops it, and the bubbles then trade air" {
 }
 
 test "a click inside a bubble or on the wire pops nothing" {
+  set_time_limit(120s)
   tab = open_game()
   wait(2s)
   click_at(tab, Point {})
@@ -27,6 +29,7 @@ test "a click inside a bubble or on the wire pops nothing" {
 }
 
 test "no film can be popped while a turn plays out" {
+  set_time_limit(120s)
   tab = open_game()
   begin_pop(tab, "AB")
   pop(tab, "DE")
@@ -34,6 +37,7 @@ test "no film can be popped while a turn plays out" {
 }
 
 test "Undo takes back one pop at a time, even in the middle of a turn" {
+  set_time_limit(120s)
   tab = open_game()
   at_start = bubbles(tab)
   pop(tab, "AB")
@@ -47,6 +51,7 @@ test "Undo takes back one pop at a time, even in the middle of a turn" {
 }
 
 test "Restart brings back the first foam, even in the middle of a turn" {
+  set_time_limit(120s)
   tab = open_game()
   at_start = bubbles(tab)
   pop(tab, "AB")

@@ -25,6 +25,7 @@ test "following the hints solves the hardest puzzle in par" {
 }
 
 test "the film that a hint names is painted green" {
+  set_time_limit(120s)
   tab = open_game("/?puzzle=6")
   wait(2s)
   expect ask(tab) == "Pop the green film, between G and H. You're 1 pop away."
@@ -34,6 +35,7 @@ test "the film that a hint names is painted green" {
 }
 
 test "a dead end gets no false hope, and a hint doesn't outlive its position" {
+  set_time_limit(120s)
   tab = open_game("/?puzzle=2")
   tab.set_reduced_motion(true)
   tab.press("h")

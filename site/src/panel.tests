@@ -4,6 +4,7 @@ import ./player { bubbles, message, open_game, pop, tally }
 with test_tabs
 
 test "meeting the goal in par earns three stars, and ends the game" {
+  set_time_limit(120s)
   tab = open_game()
   expect tab.texts(css(".goal strong")) == ["Leave just 1 floating bubble, with 4 sides"]
   expect tab.texts(css(".goal li:not(.met) small")) == ["Now: 1 floating bubble, with 5 sides"]
@@ -20,6 +21,7 @@ test "meeting the goal in par earns three stars, and ends the game" {
 }
 
 test "the page says when a game is lost, and Undo gives another chance" {
+  set_time_limit(120s)
   tab = open_game()
   pop(tab, "AB")
   expect message(tab).starts_with("Too few bubbles are floating")

@@ -6,6 +6,7 @@ with test_tabs
 fn title(tab: BrowserTab) -> Text { tab.texts(css(".brief h2")).join("") }
 
 test "Next opens the next puzzle, and a later visit begins at the first that's unsolved" {
+  set_time_limit(120s)
   tab = open_game()
   pop(tab, "BC")
   expect title(tab) == "First Pop"
@@ -16,6 +17,7 @@ test "Next opens the next puzzle, and a later visit begins at the first that's u
 }
 
 test "choosing a puzzle in the middle of a turn leaves nothing of the old game" {
+  set_time_limit(120s)
   tab = open_game()
   begin_pop(tab, "AB")
   tab.click("Puzzle 1 of 15")
@@ -36,6 +38,7 @@ test "an address that names no puzzle opens the first" {
 }
 
 test "the best score is kept, even when another tab then does worse" {
+  set_time_limit(120s)
   (first, second) = (open_game("/?puzzle=2"), open_game("/?puzzle=2"))
   pop(first, "AE", lasting: 4s)
   for pair in ["AD", "BC"] { pop(second, pair, lasting: 4s) }

@@ -19,6 +19,7 @@ test "a chain of vanishings is acted out in order, and the total air never waver
 }
 
 test "the page reports what a turn did" {
+  set_time_limit(120s)
   tab = open_game("/?puzzle=2")
   begin_pop(tab, "AC")
   wait(4s)

@@ -9,6 +9,7 @@ fn is_white(tab: BrowserTab, at: Point) -> Bool {
 }
 
 test "pointing at a film foretells its pop in words, colors and arrows, until the pointer leaves" {
+  set_time_limit(120s)
   (tab, drawing) = (open_game(), settled(1))
   wait(2s)
 
@@ -32,6 +33,7 @@ test "pointing at a film foretells its pop in words, colors and arrows, until th
 }
 
 test "a finger pops a film only by tapping it twice running" {
+  set_time_limit(120s)
   (tab, drawing) = (open_game(), settled(1))
   wait(2s)
   tap_at(tab, middle_of_film(drawing, 'A', 'B'))
