@@ -37,6 +37,7 @@ p { margin: 0 }
 }
 
 .masthead { grid-area: masthead; display: flex; align-items: center; gap: 0.25rem }
+.masthead button:not(:hover) { background: none; color: var(--quiet) }
 .masthead button svg { width: 1.25rem; height: 1.25rem }
 .masthead h1 { flex: 1; font-size: 1.4rem; color: #f0b98a }
 

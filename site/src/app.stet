@@ -5,6 +5,7 @@ import ./help { Help }
 import ./keys
 import ./panel { Brief, Controls }
 import ./picker { Picker }
+import ./sound
 import ./stage { Stage }
 
 view Page() {
@@ -14,6 +15,9 @@ view Page() {
   <main class="game dark" on.keydown={keys.press(event)}>
     <header class="masthead">
       <h1>"Foam " <em>"in a"</em> " Wire Frame"</h1>
+      <button class="ghost icon" aria-label="Sound" data-tip="Sound" aria-pressed={sound.is_on} on.click={sound.toggle()}>
+        <Icon name={if sound.is_on { icons.volume_2 } else { icons.volume_x }}/>
+      </button>
       <button
         class="ghost icon"
         aria-label="How to play"

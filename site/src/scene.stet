@@ -7,6 +7,7 @@ import ./plan { foam_of }
 import ./puzzles
 import ./shape { shape_of }
 import ./sketch { Sketch }
+import ./sound
 import ./sparks { Spark, flurry, puff, spray }
 import ./turn { Event }
 import ./walls { Name, Wall }
@@ -43,6 +44,7 @@ pub action act_out(events: List<Event>, is_win: Bool) {
       :traded(round) if round.is_empty() => continue
       :traded(round) => {
         launch(round.map(leak => puff_for(leak)))
+        sound.trickle(round.size)
         await sleep(puff_flight)
       }
     }
@@ -56,6 +58,7 @@ pub action act_out(events: List<Event>, is_win: Bool) {
 }
 
 fn celebrate() {
+  sound.fanfare()
   for bubble in floating_bubbles(@drawing.foam) {
     heart = shape_of(@drawing.curves, bubble).heart
     launch(flurry(heart, edit @rng))
@@ -70,6 +73,7 @@ fn pause_after(event: Event) -> Duration {
 
 fn burst(a: Name, b: Name) {
   film = film_where(wall => wall.parts(a, b))
+  sound.pop(film.length())
   launch(spray(film, edit @rng))
 }
 
