@@ -49,3 +49,16 @@ p { margin: 0 }
 dialog { max-width: calc(100vw - 1.5rem); border: 1px solid var(--glass-edge); background: #131836 }
 dialog header { display: flex; align-items: center; gap: 1rem }
 dialog h2 { flex: 1; font-size: 1.9rem }
+
+/* On a phone, the foam goes between the goal and the buttons. */
+@media (max-width: 40rem), (orientation: portrait) {
+  .game {
+    grid-template: "masthead" "brief" "stage" "controls" 1fr / minmax(0, max(26rem, 100dvh - 26rem));
+    padding: 0.5rem 0.75rem;
+  }
+}
+
+/* In a low window the column beside the foam scrolls, and the foam stays in view. */
+@media (min-width: 40.01rem) and (max-height: 36rem) {
+  .stage { position: sticky; top: 1rem; align-self: start }
+}

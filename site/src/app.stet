@@ -15,7 +15,13 @@ view Page() {
   <main class="game dark" on.keydown={keys.press(event)}>
     <header class="masthead">
       <h1>"Foam " <em>"in a"</em> " Wire Frame"</h1>
-      <button class="ghost icon" aria-label="Sound" data-tip="Sound" aria-pressed={sound.is_on} on.click={sound.toggle()}>
+      <button
+        class="ghost icon"
+        aria-label="Sound"
+        data-tip="Sound"
+        aria-pressed={sound.is_on}
+        on.click={sound.toggle()}
+      >
         <Icon name={if sound.is_on { icons.volume_2 } else { icons.volume_x }}/>
       </button>
       <button

@@ -1,5 +1,7 @@
-import test_tabs { wait }
-import ./player { begin_pop, bubbles, click_at, middle_of_film, open_game, pop, settled }
+import test_tabs { css, wait }
+import ./player {
+  begin_pop, bubbles, click_at, message, middle_of_film, open_game, pop, settled, tap_at,
+}
 import ./point { Point }
 
 with test_tabs
@@ -59,4 +61,26 @@ test "Restart brings back the first foam, even in the middle of a turn" {
   tab.click("Restart")
   wait(2s)
   expect bubbles(tab) == at_start and tab.is_disabled("Undo")
+}
+
+test "the page fits a phone, and the foam stays put while a finger aims" {
+  set_time_limit(120s)
+  tab = open_game("/?puzzle=15")
+  tab.resize(360, 740)
+  wait(2s)
+  before = tab.bounding_box(css("canvas"))
+  expect not tab.overflows_horizontally(css("html"))
+  expect before.width > 320.0 and before.y + before.height < 740.0
+
+  tap_at(tab, middle_of_film(settled(15), 'A', 'B'))
+  expect message(tab).starts_with("A and B would join")
+  expect tab.bounding_box(css("canvas")) == before
+
+  tab.click("How to play")
+  expect not tab.overflows_horizontally(css("dialog ol"))
+}
+
+test "nothing that a restless player does makes the page panic" {
+  set_time_limit(300s)
+  open_game("/?puzzle=6").run_random_steps(40)
 }

@@ -1,6 +1,7 @@
 .help { width: 36rem }
 strong { color: var(--gold) }
-ol, ul { display: grid; gap: 0.6rem; padding-inline-start: 1.4rem }
+ol, ul { display: grid; grid-template-columns: minmax(0, 1fr); gap: 0.6rem }
+ol { margin-block: 0.9rem; padding-inline-start: 1.4rem }
 details ul, details p { margin-block: 0.5rem; color: var(--quiet) }
 
 .ladder {

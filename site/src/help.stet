@@ -60,7 +60,7 @@ pub view Help(on.close) {
 view Ladder() {
   <div class="ladder" aria-hidden="true">
     for sides in 2..=8 {
-      if sides > 2 { <Icon name={icons.chevron_right}/> }
+      if sides > 2 { <Icon name={icons.arrow_right}/> }
       <span class="rung"><Emblems side_counts={[sides]}/><b>{sides}</b></span>
     }
   </div>

@@ -32,3 +32,14 @@ button:not(.primary):hover:enabled { background: var(--glass-edge) }
 .tally div + div { border-inline-start: 1px solid var(--glass-edge) }
 .tally dt { color: var(--quiet); font-size: 0.8rem }
 .tally dd { margin: 0; font-size: 1.5rem; font-variant-numeric: tabular-nums }
+
+@media (max-width: 40rem), (orientation: portrait), (max-height: 36rem) {
+  .brief { gap: 0.5rem; margin-block: 0.25rem }
+  .brief header { display: flex; flex-direction: row-reverse; align-items: center }
+  .brief h2 { flex: 1; font-size: 1.6rem }
+  .goal { --emblem-size: 2.5rem; gap: 0.75rem; min-height: 0; padding: 0.5rem 0.75rem }
+  .goal ul { gap: 0.3rem; font-size: 0.85rem }
+  .controls { gap: 0.5rem }
+  .tally div { display: flex; align-items: baseline; justify-content: center; gap: 0.4rem }
+  .tally dd { font-size: 1.1rem }
+}

@@ -29,7 +29,7 @@ pub view Brief(on.browse) {
       <ul>
         <Demand
           is_met={floating_sides(@foam) == @wanted.floating}
-          now={words.about_floating(floating_sides(@foam))}
+          now={words.about_progress(floating_sides(@foam), @wanted.floating.size)}
         >
           "Leave just {words.about_floating(@wanted.floating)}"
         </Demand>

@@ -7,11 +7,11 @@ test "meeting the goal in par earns three stars, and ends the game" {
   set_time_limit(120s)
   tab = open_game()
   expect tab.texts(css(".goal strong")) == ["Leave just 1 floating bubble, with 4 sides"]
-  expect tab.texts(css(".goal li:not(.met) small")) == ["Now: 1 floating bubble, with 5 sides"]
+  expect tab.texts(css(".goal li:not(.met) small")) == ["Now: 1 floating, with 5 sides"]
   expect tally(tab) == ["Pops 0", "Par 1", "Total air 41"]
 
   pop(tab, "BC")
-  expect tab.texts(css(".goal .met small")) == ["Now: 1 floating bubble, with 4 sides"]
+  expect tab.texts(css(".goal .met small")) == ["Now: 1 floating, with 4 sides"]
   expect message(tab) == "Solved in 1 pop. It can't be done in fewer."
   expect tab.name_of(css(".message .stars")) == "3 of 3 stars"
 

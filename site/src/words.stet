@@ -15,10 +15,18 @@ pub fn about_bubble(foam: Foam, bubble: Name) -> Text {
 pub fn pops(count: Int) -> Text { count.with_noun("pop", "pops") }
 
 pub fn about_floating(counts: [Int]) -> Text {
-  if counts.is_empty() { return "no floating bubbles" }
   bubbles = counts.size.with_noun("floating bubble", "floating bubbles")
-  "{bubbles}, with {listed(counts.map(count => "{count}"))} sides"
+  "{bubbles}, with {listed_sides(counts)}"
 }
+
+// Their sides matter only once the right number of bubbles are floating.
+pub fn about_progress(counts: [Int], wanted: Int) -> Text {
+  if counts.is_empty() { return "no floating bubbles" }
+  if counts.size != wanted { return "{counts.size} floating" }
+  "{counts.size} floating, with {listed_sides(counts)}"
+}
+
+fn listed_sides(counts: [Int]) -> Text { "{listed(counts.map(count => "{count}"))} sides" }
 
 // `joined` is the foam just after the pop.
 pub fn about_pop(joined: Foam, pop: Pop, emptied: [Name]) -> Text {
