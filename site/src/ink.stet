@@ -38,6 +38,11 @@ pub fn write(pen: Pen, text: Str, center: Point, size: F64, color: Str) {
   pen.font = "600 {(size * text_scale).round()}px ui-rounded, system-ui, sans-serif"
   pen.text_align = :center
   pen.text_baseline = :middle
+
+  // A dark edge keeps a label legible where it strays over a film or the wire.
+  pen.stroke_style = "rgb(16 14 44 / 0.45)"
+  pen.line_width = 4
+  pen.stroke_text(text, 0, 0)
   pen.fill_style = color
   pen.fill_text(text, 0, 0)
   pen.restore()

@@ -39,8 +39,8 @@ pub fn paint_bubble(pen: Pen, shape: Shape, label: Label, seconds: F64) {
 fn paint_depth(pen: Pen, shape: Shape, hue: Int, is_floating: Bool) {
   oval = shape.oval()
   depth = pen.create_radial_gradient(0, 0, 0, 0, 0, 1.16)
-  color: Text = if is_floating { "{hue} 62% 36%" } else { "232 50% 15%" }
-  for (at, alpha) in [(0.1, 0.92), (0.45, 0.86), (0.68, 0.7), (0.85, 0.4), (1.0, 0.05)] {
+  color: Text = if is_floating { "{hue} 64% 32%" } else { "232 50% 15%" }
+  for (at, alpha) in [(0.1, 0.92), (0.45, 0.86), (0.68, 0.7), (0.85, 0.42), (1.0, 0.22)] {
     depth.add_color_stop(at, "hsl({color} / {alpha})")
   }
 

@@ -9,6 +9,10 @@ import ./shape { Shape }
 const gaining = "#a6ffcf"
 const losing = "#ffd479"
 
+// The corners of an arrow that points to the right.
+const arrow = [(6.0, 0.0), (0.5, 3.2), (0.5, 0.9), (-5.0, 0.9), (-5.0, -0.9), (0.5, -0.9), (0.5, -3.2)]
+const arrow_scale = 0.007
+
 pub fn paint_label(pen: Pen, shape: Shape, label: Label) {
   // An emptied bubble is too small to write in.
   if label.air == 0 { return }
@@ -53,14 +57,13 @@ pub fn paint_hinted_film(pen: Pen, film: Curve) {
   stroke(pen, "#7dffb5", 0.018)
 }
 
-// An arrowhead on the middle of a film, which points into the bubble that gains.
+// An arrow across the middle of a film, which points into the bubble that gains.
 pub fn paint_arrow(pen: Pen, film: Curve, is_leftward: Bool) {
-  along = (film.bead_at(0.55).at - film.bead_at(0.45).at).direction() * 0.024
+  along = (film.bead_at(0.55).at - film.bead_at(0.45).at).direction()
   forward = along.turned_left() * (if is_leftward { 1.0 } else { -1.0 })
-  base = film.middle() - forward * 0.45
-  trace_line(pen, [base + along, base + forward * 1.8, base - along])
+  trace_line(pen, arrow.map(((x, y)) => film.middle() + (forward * x + along * y) * arrow_scale))
   pen.close_path()
-  stroke(pen, "#171433", 0.014)
+  stroke(pen, "#171433", 0.012)
   pen.fill_style = "white"
   pen.fill()
 }

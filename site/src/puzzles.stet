@@ -17,8 +17,8 @@ pub data Puzzle {
 pub const all: List<Puzzle> = [
   Puzzle {
     title: "First Pop",
-    tip: "The middle bubble has five sides. Pop a film that ends on it, and two of them become "
-      + "one.",
+    tip: "The middle bubble has five sides. Click or tap one of the white films that run from it "
+      + "to the wire, and watch it lose one.",
     goal: Goal { floating: [4] },
     par: 1,
     plan: "A9:BCDEF B6:*CAF C8:*DAB D5:*EAC E7:*FAD F6:*BAE",

@@ -11,25 +11,29 @@ fn is_white(tab: BrowserTab, at: Point) -> Bool {
 test "pointing at a film foretells its pop in words, colors and arrows, until the pointer leaves" {
   set_time_limit(120s)
   (tab, drawing) = (open_game(), settled(1))
+  tab.resize(1280, 800)
   wait(2s)
 
   // C would be left with three sides, and leak into D, which has four.
   film = middle_of_film(drawing, 'C', 'D')
   toward_d = film.direction().turned_left()
-  (arrow_tip, inside_c) = (film + toward_d * 0.018, film - toward_d * 0.08)
+
+  // This far along the film, an arrow's head is white, and its shaft doesn't reach.
+  beside = film + film.direction() * 0.011
+  (barb, inside_c) = (beside + toward_d * 0.011, film - toward_d * 0.08)
   pink = color_at(tab, inside_c)
-  expect not is_white(tab, arrow_tip)
+  expect not is_white(tab, barb)
 
   point_at(tab, middle_of_film(drawing, 'A', 'B'))
   wait(200ms)
   expect message(tab).starts_with("A and B would join, with 15 puffs and 5 sides.")
-  expect is_white(tab, arrow_tip) and not is_white(tab, film - toward_d * 0.018)
+  expect is_white(tab, barb) and not is_white(tab, beside - toward_d * 0.011)
   expect color_at(tab, inside_c).b < pink.b - 10
 
   tab.hover(css("h1"))
   wait(200ms)
   expect message(tab).starts_with("The middle bubble has five sides.")
-  expect not is_white(tab, arrow_tip) and bubbles(tab).size == 6
+  expect not is_white(tab, barb) and bubbles(tab).size == 6
 }
 
 test "a finger pops a film only by tapping it twice running" {
