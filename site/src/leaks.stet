@@ -50,7 +50,20 @@ pub fn next_leaks(foam: Foam) -> List<Leak> {
 }
 
 // The leaks that there would be if no bubble ran short.
-fn outlets(foam: Foam) -> List<Leak> { foam.walls.filter_map(wall => direction(foam, wall)) }
+fn outlets(foam: Foam) -> List<Leak> {
+  claim every bubble: Name {
+    given_by(result, bubble) == foam.walls.count(wall => drains(foam, wall, bubble))
+  }
+
+  foam.walls.filter_map(wall => direction(foam, wall))
+}
+
+// The wall is a film between this bubble and one that has more sides.
+spec fn drains(foam: Foam, wall: Wall, bubble: Name) -> Bool {
+  right = wall.right else return false
+  other = if wall.left == bubble { right } else { wall.left }
+  wall.bounds(bubble) and foam.sides_of(bubble) < foam.sides_of(other)
+}
 
 pub fn given_by(leaks: [Leak], bubble: Name) -> Int { leaks.count(leak => leak.from == bubble) }
 

@@ -10,7 +10,10 @@ const gaining = "#a6ffcf"
 const losing = "#ffd479"
 
 // The corners of an arrow that points to the right.
-const arrow = [(6.0, 0.0), (0.5, 3.2), (0.5, 0.9), (-5.0, 0.9), (-5.0, -0.9), (0.5, -0.9), (0.5, -3.2)]
+const arrow = [
+  (6.0, 0.0), (0.5, 3.2), (0.5, 0.9), (-5.0, 0.9), (-5.0, -0.9), (0.5, -0.9), (0.5, -3.2),
+]
+
 const arrow_scale = 0.007
 
 pub fn paint_label(pen: Pen, shape: Shape, label: Label) {

@@ -23,6 +23,8 @@ pub fn possible_pops(foam: Foam) -> List<Pop> {
 // Plays a turn, and returns what happened in it.
 pub fn play(edit foam: Foam, pop: Pop) -> List<Event> {
   require can_pop(foam, pop)
+
+  // No air is made or lost, no empty bubble is left behind, and a chain can't go on for ever.
   claim foam.air.values().sum() == (old foam).air.values().sum()
   claim every _, puffs in foam.air { puffs > 0 }
   claim foam.air.size < old foam.air.size
