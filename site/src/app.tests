@@ -84,3 +84,15 @@ test "nothing that a restless player does makes the page panic" {
   set_time_limit(300s)
   open_game("/?puzzle=6").run_random_steps(40)
 }
+
+test "a film that holds other bubbles in place isn't offered" {
+  set_time_limit(120s)
+  tab = open_game("/?puzzle=9")
+  pop(tab, "BC")
+  begin_pop(tab, "BD")
+
+  // A now lies between B and E, which meet at both of its ends.
+  expect bubbles(tab)[0].ends_with("2 sides, floating")
+  expect tab.count(css("#films button", text: "Pop the film between B and E")) == 0
+  expect tab.count(css("#films button", text: "Pop the film between A and E")) == 1
+}

@@ -30,3 +30,12 @@ test "the page says when a game is lost, and Undo gives another chance" {
   pop(tab, "DE")
   expect message(tab).starts_with("Solved in 1 pop.")
 }
+
+test "a goal's second demand is shown with its own figure" {
+  tab = open_game("/?puzzle=7")
+  expect tab.texts(css(".goal strong"))[1] == "It must hold 12 puffs"
+  expect tab.texts(css(".goal li:not(.met) small")) == ["Now: 2 floating", "Now: 20 puffs afloat"]
+  tab.visit("/?puzzle=15")
+  expect tab.texts(css(".goal strong"))[1] == "Leave 4 bubbles on the wire"
+  expect tab.texts(css(".goal li:not(.met) small")) == ["Now: 7 floating", "Now: 6 on the wire"]
+}

@@ -43,6 +43,13 @@ test "the drawing stays faithful when a hidden tab plays a game with no frames" 
   }
 }
 
+test "every puzzle comes fully to rest, so that the page can stop painting" {
+  var sketch = Sketch(foam_of(puzzles.all[each(0..puzzles.all.size)].plan))
+  expect not sketch.is_at_rest()
+  run(edit sketch, 400)
+  expect sketch.is_at_rest()
+}
+
 test "a move that would throw a film across another is refused, and smoothing then goes on" {
   var sketch = Sketch(foam_of(flower))
   sketch.curves[0].beads[5].velocity.x = 3.0

@@ -6,7 +6,7 @@ import ./hints
 import ./paint { Marks, paint, reach }
 import ./point { Point }
 import ./scene
-import ./turn { Pop, can_pop, pop_of }
+import ./turn { Pop, can_pop, possible_pops }
 import ./words
 
 live marks = Marks { aim: game.aim, hint: hints.suggestion }
@@ -39,8 +39,7 @@ pub view Stage() {
     on.keydown.enter={pop_aim(event)}
     on.keydown.space={pop_aim(event)}
   >
-    for wall in @foam.walls {
-      pop = pop_of(wall) else continue
+    for pop in possible_pops(@foam) key "{pop.kept}{pop.lost}" {
       <button tabindex="-1" on.click={game.pop(pop)}>
         "Pop the film between {pop.kept} and {pop.lost}"
       </button>
