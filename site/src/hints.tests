@@ -45,3 +45,14 @@ test "a dead end gets no false hope, and a hint doesn't outlive its position" {
   tab.click("Undo")
   expect message(tab).starts_with("After a pop")
 }
+
+test "a hint that's still being worked out is dropped by Undo" {
+  set_time_limit(120s)
+  tab = open_game("/?puzzle=15")
+  tab.set_reduced_motion(true)
+  pop(tab, "HI")
+  tab.click("Hint")
+  expect message(tab) == "Thinking…"
+  tab.click("Undo")
+  always(() => message(tab).starts_with("Leave five bubbles"), () => wait(6s))
+}
