@@ -7,8 +7,11 @@ import ./curve { Curve, areas }
 import ./point { Point }
 import ./walls { Wall }
 
+// Which bead a link ends at. The three curves that meet at a junction have that bead in common.
+type Knot = junction(Int) | inner(wall: Int, bead: Int)
+
 // A straight piece of a curve, with `from` no further right than `to`.
-data Link { from: Point, to: Point }
+data Link { from: Point, to: Point, from_knot: Knot, to_knot: Knot }
 
 pub fn is_faithful(curves: [Curve], walls: [Wall]) -> Bool {
   curves.map(curve => curve.wall) == walls
@@ -40,17 +43,37 @@ fn any_cross(curves: [Curve]) -> Bool {
   false
 }
 
-fn links_of(curve: Curve) -> List<Link> {
-  List.filled_by(curve.links(), i => {
-    (a, b) = (curve.beads[i].at, curve.beads[i + 1].at)
-    if a.x <= b.x { Link { from: a, to: b } } else { Link { from: b, to: a } }
-  })
+fn links_of(curve: Curve) -> List<Link> { List.filled_by(curve.links(), i => link_after(curve, i)) }
+
+fn link_after(curve: Curve, bead: Int) -> Link {
+  is_rightward = curve.beads[bead].at.x <= curve.beads[bead + 1].at.x
+  (from, to) = if is_rightward { (bead, bead + 1) } else { (bead + 1, bead) }
+  Link {
+    from: curve.beads[from].at,
+    to: curve.beads[to].at,
+    from_knot: knot_at(curve, from),
+    to_knot: knot_at(curve, to),
+  }
 }
 
+fn knot_at(curve: Curve, bead: Int) -> Knot {
+  if bead == 0 { return :junction(curve.wall.from) }
+  if bead == curve.links() { :junction(curve.wall.to) } else { :inner(curve.wall.id, bead) }
+}
+
+// Touching counts as crossing, unless it's at a bead that the two links have in common.
 fn Link.crosses(self, other: Link) -> Bool {
   if @is_above(other) or other.is_above(self) { return false }
-  if @has_end(other.from) or @has_end(other.to) { return false }
+  if @has_end(other.from) or @has_end(other.to) {
+    return @is_pinched_at(other.from, other.from_knot) or @is_pinched_at(other.to, other.to_knot)
+  }
+
   @splits(other) and other.splits(self)
+}
+
+// Whether it ends at the place of a bead that isn't its own.
+fn Link.is_pinched_at(self, at: Point, knot: Knot) -> Bool {
+  (@from == at and @from_knot != knot) or (@to == at and @to_knot != knot)
 }
 
 fn Link.is_above(self, other: Link) -> Bool { max(@from.y, @to.y) < min(other.from.y, other.to.y) }

@@ -46,3 +46,22 @@ test "a drawing may not be inside out" {
     }
   })
 }
+
+test "two films may not meet where there's no junction" {
+  // This pinches A in two, and makes B touch D.
+  expect not is_faithful_after((edit curves) => curves[0].beads[5].at = curves[2].beads[5].at)
+}
+
+test "no bead of a film may be put on any other bead, even a junction or one of its own" {
+  set_time_limit(120s)
+  foam = foam_of(flower)
+  var curves = lay_out(foam.walls)
+  (film, bead) = (each(0, 6), each(1, 5))
+  expect curves[film].wall.is_film()
+
+  home = curves[film].beads[bead].at
+  for spot in curves.flat_map(curve => curve.points()) {
+    curves[film].beads[bead].at = spot
+    expect is_faithful(curves, foam.walls) == (spot == home)
+  }
+}
