@@ -65,7 +65,9 @@ fn knot_at(curve: Curve, bead: Int) -> Knot {
 fn Link.crosses(self, other: Link) -> Bool {
   if @is_above(other) or other.is_above(self) { return false }
   if @has_end(other.from) or @has_end(other.to) {
-    return @is_pinched_at(other.from, other.from_knot) or @is_pinched_at(other.to, other.to_knot)
+    return @is_pinched_at(other.from, other.from_knot)
+      or @is_pinched_at(other.to, other.to_knot)
+      or @doubles_back_on(other)
   }
 
   @splits(other) and other.splits(self)
@@ -74,6 +76,13 @@ fn Link.crosses(self, other: Link) -> Bool {
 // Whether it ends at the place of a bead that isn't its own.
 fn Link.is_pinched_at(self, at: Point, knot: Knot) -> Bool {
   (@from == at and @from_knot != knot) or (@to == at and @to_knot != knot)
+}
+
+// Whether two links that share an end leave it in the same direction.
+fn Link.doubles_back_on(self, other: Link) -> Bool {
+  (along, other_along) = (@to - @from, other.to - other.from)
+  is_same_end = @from == other.from or @to == other.to
+  along.cross(other_along) == 0.0 and (along.dot(other_along) > 0.0) == is_same_end
 }
 
 fn Link.is_above(self, other: Link) -> Bool { max(@from.y, @to.y) < min(other.from.y, other.to.y) }
