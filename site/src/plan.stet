@@ -22,6 +22,10 @@ pub fn write(cells: [Cell]) -> Text {
 }
 
 pub fn build(cells: [Cell]) -> Foam {
+  Foam(walls_of(cells), Map.of(cells, cell => (cell.name, cell.air)))
+}
+
+pub fn walls_of(cells: [Cell]) -> List<Wall> {
   var walls = List<Wall>(), junctions = Map<List<Name>, Int>()
   for cell in cells {
     size = cell.ring.size
@@ -35,7 +39,7 @@ pub fn build(cells: [Cell]) -> Foam {
     }
   }
 
-  Foam(walls, Map.of(cells, cell => (cell.name, cell.air)))
+  walls
 }
 
 pub fn foam_of(text: Str) -> Foam { build(read(text)) }

@@ -3,6 +3,9 @@
 // A bubble is named by a capital letter.
 pub type Name = Char
 
+// A bubble, or none for the open air outside the wire.
+pub type Region = Name?
+
 // A wall runs between two numbered junctions, and three walls meet at each junction. It's a soap
 // film if it has a bubble on both hands, and a stretch of the wire if it has none on its right.
 pub data Wall { key id: Int, from: Int, to: Int, left: Name, right: Name? }
@@ -16,6 +19,18 @@ pub fn Wall.parts(self, a: Name, b: Name) -> Bool {
 }
 
 pub fn Wall.ends_at(self, junction: Int) -> Bool { @from == junction or @to == junction }
+
+pub fn Wall.borders(self, region: Region) -> Bool { region == @left or region == @right }
+
+// Where a walk round a region comes onto this wall, and where it leaves it. The walk keeps the
+// region on its left.
+pub fn Wall.start(self, region: Region) -> Int {
+  if region == @left { @from } else { @to }
+}
+
+pub fn Wall.stop(self, region: Region) -> Int {
+  if region == @left { @to } else { @from }
+}
 
 // A stretch of the wire counts as a side, just as a film does.
 pub fn sides(walls: [Wall], bubble: Name) -> Int { walls.count(wall => wall.bounds(bubble)) }
