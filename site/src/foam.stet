@@ -1,5 +1,7 @@
 // A foam is its walls and the air in each bubble. Only the functions here can change either.
-import ./walls { Name, Wall, films_between, sides, without_film }
+import ./mesh { fill_frame, fit_together, has_a_wall }
+import ./rewiring { adjoin_once_joined, without_film }
+import ./walls { Name, Region, Wall, adjoin, ends_on, films_between, sides }
 
 pub type Foam {
   pub readonly walls: List<Wall>,
@@ -9,9 +11,14 @@ pub type Foam {
   // Every puff is in some bubble, and no bubble owes any.
   claim @air.values().sum() == @total_air
   claim every _, puffs in @air { puffs >= 0 }
+  // Each wall's bubbles exist, each bubble has a wall, and they fit together in a flat frame.
+  claim fill_frame(@walls, @air)
+  claim @walls.all_distinct(wall => wall.id)
 
 pub fn Foam.new(take walls: List<Wall>, take air: Map<Name, Int>) -> Foam {
   require air.all((_, puffs) => puffs > 0)
+  require fit_together(walls, air)
+  require every at, wall in walls { wall.id == at }
 
   total_air = air.values().sum()
   Foam { walls, air, total_air }
@@ -50,9 +57,39 @@ pub fn Foam.join(edit self, kept: Name, lost: Name) {
 
   claim @air.size == old @air.size - 1
 
-  @walls = without_film(@walls, kept, lost)
+  // The lost bubble bounds no wall, and its neighbors go to the kept one. Nothing else meets or
+  // parts.
+  claim @sides_of(lost) == 0
+  claim every a: Region {
+    every b: Region {
+      adjoin(@walls, a, b) == adjoin_once_joined(old @walls, kept, lost, a, b)
+    }
+  }
+
+  // The joined bubble has the sides of both, less four. The last bubble has just the wire.
+  claim @sides_of(kept)
+    == if @air.size == 1 { 1 } else { old @sides_of(kept) + old @sides_of(lost) - 4 }
+
+  // Any other bubble loses a side for each end of the film that's one of its corners.
+  claim every film in old @walls {
+    every other: Name {
+      if film.parts(kept, lost) and other != kept and other != lost {
+        @sides_of(other) == sides(old @walls, other) - ends_on(old @walls, film, other)
+      }
+    }
+  }
+
   @air[kept] = @air_in(kept) + @air_in(lost)
   _ = @air.swap_remove(lost)
+  @walls = without_film(@walls, kept, lost)
+
+  // If that was the last film, there's no other bubble to lose a side.
+  prove has_a_wall(@walls, kept) and not has_a_wall(@walls, lost)
+  prove every other: Name {
+    if @air.size == 1 and other != kept and other != lost {
+      not @air.has(other) and not has_a_wall(old @walls, other)
+    }
+  }
 }
 
 pub fn Foam.pass_puff(edit self, from: Name, to: Name) {

@@ -2,7 +2,7 @@
 import ./walls { Name, Region, Wall }
 
 // The walls divide a flat frame into just these bubbles. The last bubble has a single wall.
-pub spec fn fill_frame(walls: [Wall], bubbles: [Name]) -> Bool {
+pub spec fn fill_frame(walls: [Wall], bubbles: Map<Name, Int>) -> Bool {
   // This is Euler's formula. It rules out a foam that could only be drawn on a doughnut.
   is_flat = walls.size == 3 * (bubbles.size - 1)
 
@@ -11,7 +11,11 @@ pub spec fn fill_frame(walls: [Wall], bubbles: [Name]) -> Bool {
     and if bubbles.size == 1 { walls.size == 1 } else { is_mesh(walls) and is_flat }
 }
 
-pub fn has_a_wall(walls: [Wall], region: Region) -> Bool { walls.any(wall => wall.borders(region)) }
+pub spec fn has_a_wall(walls: [Wall], region: Region) -> Bool {
+  opaque
+
+  any wall in walls { wall.borders(region) }
+}
 
 // Three walls meet at each junction.
 pub spec fn is_mesh(walls: [Wall]) -> Bool {
@@ -89,13 +93,12 @@ pub fn stops(walls: [Wall], region: Region, junction: Int) -> Int {
 }
 
 // The test that a new foam has to pass.
-pub fn fit_together(walls: [Wall], bubbles: [Name]) -> Bool {
+pub fn fit_together(walls: [Wall], bubbles: Map<Name, Int>) -> Bool {
   claim if result { fill_frame(walls, bubbles) }
 
   walls.size == 3 * (bubbles.size - 1)
     and walls.all(wall => bubbles.has(wall.left) and bubbles.has(wall.right else wall.left))
-    and bubbles.all(bubble => has_a_wall(walls, bubble) and check_outline(walls, bubble))
-    and has_a_wall(walls, none)
+    and bubbles.all((bubble, _) => check_outline(walls, bubble))
     and check_outline(walls, none)
     and check_junctions(walls)
     and check_one_piece(walls)
@@ -121,10 +124,11 @@ fn fits_at(walls: [Wall], wall: Wall, junction: Int) -> Bool {
 }
 
 fn check_outline(walls: [Wall], region: Region) -> Bool {
-  claim if result { has_one_outline(walls, region) }
+  claim if result { has_a_wall(walls, region) and has_one_outline(walls, region) }
 
   outline = walls.filter(wall => wall.borders(region))
-  all_lead_to_all(outline.map(wall => (wall.start(region), wall.stop(region))))
+  not outline.is_empty()
+    and all_lead_to_all(outline.map(wall => (wall.start(region), wall.stop(region))))
 }
 
 fn check_one_piece(walls: [Wall]) -> Bool {

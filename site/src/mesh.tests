@@ -2,7 +2,9 @@ import ./plan
 import ./puzzles
 import ./samples { flower, trefoil }
 
-fn bubbles_in(text: Str) -> List<Name> { plan.read(text).map(cell => cell.name) }
+fn bubbles_in(text: Str) -> Map<Name, Int> {
+  Map.of(plan.read(text), cell => (cell.name, cell.air))
+}
 
 fn plan_fits(text: Str) -> Bool {
   fit_together(plan.walls_of(plan.read(text)), bubbles_in(text))

@@ -39,29 +39,18 @@ pub fn films_between(walls: [Wall], a: Name, b: Name) -> Int {
   walls.count(wall => wall.parts(a, b))
 }
 
-// Takes out the film between two bubbles, and gives the other walls of `lost` to `kept`.
-pub fn without_film(walls: [Wall], kept: Name, lost: Name) -> List<Wall> {
-  film = walls.first_where(wall => wall.parts(kept, lost)) else panic("the bubbles don't touch")
-  var rest = walls.filter(wall => not wall.parts(kept, lost))
-  for edit wall in rest {
-    if wall.left == lost { wall.left = kept }
-    if wall.right == lost { wall.right = kept }
+// Whether a wall has these two on its two hands.
+pub spec fn adjoin(walls: [Wall], a: Region, b: Region) -> Bool {
+  any wall in walls {
+    (a == wall.left and b == wall.right) or (b == wall.left and a == wall.right)
   }
-
-  splice(edit rest, film.from)
-  splice(edit rest, film.to)
-  rest
 }
 
-// Where a film has gone, the two walls that are left at its junction become one. After the last
-// film, the wire is a single wall that meets itself, and so there's nothing to splice.
-fn splice(edit walls: List<Wall>, junction: Int) {
-  first = walls.find_where(wall => wall.ends_at(junction)) else return
-  second = walls.find_last_where(wall => wall.ends_at(junction)) else return
-  if first == second { return }
+pub spec fn has_corner_at(walls: [Wall], bubble: Name, junction: Int) -> Bool {
+  any wall in walls { wall.bounds(bubble) and wall.ends_at(junction) }
+}
 
-  other = walls.remove(second)
-  far_end = if other.from == junction { other.to } else { other.from }
-  edit longer = walls[first]
-  if longer.to == junction { longer.to = far_end } else { longer.from = far_end }
+// How many of a film's two ends are corners of this bubble.
+pub spec fn ends_on(walls: [Wall], film: Wall, bubble: Name) -> Int {
+  Int(has_corner_at(walls, bubble, film.from)) + Int(has_corner_at(walls, bubble, film.to))
 }
