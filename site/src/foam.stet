@@ -9,7 +9,7 @@ pub type Foam {
   pub readonly total_air: Int,
 }
   // Every puff is in some bubble, and no bubble owes any.
-  claim @air.values().sum() == @total_air
+  claim @air.values().sum() == @total_air and @total_air > 0
   claim every _, puffs in @air { puffs >= 0 }
   // Each wall's bubbles exist, each bubble has a wall, and they fit together in a flat frame.
   claim fill_frame(@walls, @air)
@@ -30,6 +30,11 @@ pub fn Foam.bubbles(self) -> List<Name> { @air.keys().sorted() }
 pub fn Foam.air_in(self, bubble: Name) -> Int { @air.get(bubble) else 0 }
 
 pub fn Foam.sides_of(self, bubble: Name) -> Int { sides(@walls, bubble) }
+
+// More sides come first, and then the earlier letter.
+pub spec fn Foam.outranks(self, a: Name, b: Name) -> Bool {
+  @sides_of(a) > @sides_of(b) or (@sides_of(a) == @sides_of(b) and a < b)
+}
 
 pub fn Foam.touch(self, a: Name, b: Name) -> Bool { @walls.any(wall => wall.parts(a, b)) }
 

@@ -1,6 +1,7 @@
 // How bubbles trade air. In a round, each film passes one puff from the bubble with fewer sides to
 // the bubble with more.
 import ./foam { Foam }
+import ./mesh { has_a_wall }
 import ./walls { Name, Wall }
 
 // One puff, and the id of the film that it goes through.
@@ -82,7 +83,36 @@ pub fn trade(edit foam: Foam) -> List<Leak> {
   claim foam.walls == old foam.walls and foam.air.size == old foam.air.size
 
   leaks = next_leaks(foam)
-  for leak in leaks { foam.pass_puff(leak.from, leak.to) }
-
+  prove every leak in leaks { has_a_wall(foam.walls, leak.to) }
+  pass_puffs(edit foam, leaks)
   leaks
+}
+
+// Each puff has somewhere to go, and no bubble is to give more than it has.
+pub spec fn can_pass(foam: Foam, leaks: [Leak]) -> Bool {
+  (every leak in leaks { leak.from != leak.to and foam.air.has(leak.to) })
+    and every bubble: Name { given_by(leaks, bubble) <= foam.air_in(bubble) }
+}
+
+pub fn pass_puffs(edit foam: Foam, leaks: [Leak]) {
+  proved require can_pass(foam, leaks)
+  claim never panics
+  claim every bubble: Name {
+    foam.air_in(bubble) == (old foam).air_in(bubble) + gain_of(leaks, bubble)
+  }
+
+  claim foam.total_air == old foam.total_air
+  claim foam.walls == old foam.walls and foam.air.size == old foam.air.size
+
+  for at, leak in leaks {
+    invariant every bubble: Name {
+      foam.air_in(bubble) == (old foam).air_in(bubble) + gain_of(leaks[..at], bubble)
+    }
+
+    invariant foam.walls == old foam.walls
+
+    prove given_by(leaks[..at], leak.from) < given_by(leaks, leak.from)
+    prove has_a_wall(foam.walls, leak.to)
+    foam.pass_puff(leak.from, leak.to)
+  }
 }

@@ -1,8 +1,10 @@
 // A turn is one pop and all that follows from it. The bubbles trade air once after the pop, and
 // once more whenever that makes some of them vanish.
+import ./flatness { has_an_heir }
 import ./foam { Foam }
 import ./leaks { Leak, trade }
-import ./walls { Name, Wall }
+import ./mesh { has_a_wall }
+import ./walls { Name, Wall, films_between }
 
 // The film between two bubbles. The joined bubble keeps the earlier letter.
 pub data Pop { kept: Name, lost: Name }
@@ -29,6 +31,7 @@ pub fn play(edit foam: Foam, pop: Pop) -> List<Event> {
   claim every _, puffs in foam.air { puffs > 0 }
   claim foam.air.size < old foam.air.size
   claim terminates
+  claim never panics
 
   foam.join(pop.kept, pop.lost)
   var events: List<Event> = [:popped(pop)]
@@ -67,8 +70,21 @@ fn first_empty(foam: Foam) -> Name? {
 // An emptied bubble's place goes to its neighbor with the most sides, or the earliest of those.
 // Walls in a plane can't cross, so at least one neighbor shares just one film with it.
 fn heir_of(foam: Foam, bubble: Name) -> Name {
+  proved require foam.air.has(bubble) and foam.air.size > 1
+  claim never panics
   claim foam.can_join(result, bubble)
+  claim every other: Name {
+    if foam.can_join(other, bubble) and other != result { foam.outranks(result, other) }
+  }
 
+  proof has_an_heir(foam.walls, foam.air, bubble)
   neighbors = foam.bubbles().filter(other => foam.can_join(other, bubble))
+  prove every other: Name {
+    if films_between(foam.walls, other, bubble) == 1 { neighbors.has(other) }
+  } by {
+    prove has_a_wall(foam.walls, other)
+    prove foam.can_join(other, bubble) and foam.bubbles().has(other)
+  }
+
   neighbors.min_by(other => (-foam.sides_of(other), other)) else panic("a bubble has no heir")
 }
