@@ -37,11 +37,43 @@ pub fn next_leaks(foam: Foam) -> List<Leak> {
     given_by(result, bubble) == min(given_by(outlets(foam), bubble), foam.air_in(bubble))
   }
 
+  // A film passes one puff at most, whichever way.
+  claim every film: Int { passed_by(result, film) <= 1 }
+
+  // A film that could leak is left out only if its giver's puffs all went to takers that rank as
+  // high.
+  claim every outlet in outlets(foam) {
+    every leak in result {
+      if leak.from == outlet.from and foam.outranks(outlet.to, leak.to) { result.has(outlet) }
+    }
+  }
+
   queue = outlets(foam).sorted_by(leak => (-foam.sides_of(leak.to), leak.to))
+  prove every later in 0..queue.size {
+    every earlier in 0..later { not foam.outranks(queue[later].to, queue[earlier].to) }
+  }
+
   var leaks = List<Leak>()
   for at, leak in queue {
+    invariant every passed in leaks { is_lawful(foam, passed) }
     invariant every bubble: Name {
       given_by(leaks, bubble) == min(given_by(queue[..at], bubble), foam.air_in(bubble))
+    }
+
+    invariant every film: Int { passed_by(leaks, film) <= passed_by(queue[..at], film) }
+
+    invariant every outlet in queue[..at] {
+      leaks.has(outlet) or given_by(leaks, outlet.from) >= foam.air_in(outlet.from)
+    }
+
+    invariant every outlet in queue {
+      every passed in leaks {
+        if passed.from == outlet.from and foam.outranks(outlet.to, passed.to) { leaks.has(outlet) }
+      }
+    }
+
+    prove every outlet in queue {
+      if foam.outranks(outlet.to, leak.to) { queue[..at].has(outlet) }
     }
 
     if given_by(leaks, leak.from) < foam.air_in(leak.from) { leaks.push(leak) }
@@ -52,11 +84,31 @@ pub fn next_leaks(foam: Foam) -> List<Leak> {
 
 // The leaks that there would be if no bubble ran short.
 fn outlets(foam: Foam) -> List<Leak> {
+  claim every leak in result { is_lawful(foam, leak) }
   claim every bubble: Name {
     given_by(result, bubble) == foam.walls.count(wall => drains(foam, wall, bubble))
   }
 
-  foam.walls.filter_map(wall => direction(foam, wall))
+  claim every film: Int { passed_by(result, film) <= 1 }
+  claim every wall in foam.walls {
+    if direction(foam, wall) is some(leak) { result.has(leak) }
+  }
+
+  prove every film: Int { foam.walls.count(wall => wall.id == film) <= 1 }
+  var leaks = List<Leak>()
+  for at, wall in foam.walls {
+    invariant every film: Int {
+      passed_by(leaks, film) <= foam.walls[..at].count(it => it.id == film)
+    }
+
+    invariant every bubble: Name {
+      given_by(leaks, bubble) == foam.walls[..at].count(it => drains(foam, it, bubble))
+    }
+
+    if direction(foam, wall) is some(leak) { leaks.push(leak) }
+  }
+
+  leaks
 }
 
 // The wall is a film between this bubble and one that has more sides.
@@ -67,6 +119,8 @@ spec fn drains(foam: Foam, wall: Wall, bubble: Name) -> Bool {
 }
 
 pub fn given_by(leaks: [Leak], bubble: Name) -> Int { leaks.count(leak => leak.from == bubble) }
+
+pub spec fn passed_by(leaks: [Leak], film: Int) -> Int { leaks.count(leak => leak.film == film) }
 
 pub fn gain_of(leaks: [Leak], bubble: Name) -> Int {
   leaks.count(leak => leak.to == bubble) - given_by(leaks, bubble)
