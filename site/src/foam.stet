@@ -54,6 +54,8 @@ pub fn Foam.can_join(self, a: Name, b: Name) -> Bool {
 // Makes two bubbles into one, which has the air of both and the name of the first.
 pub fn Foam.join(edit self, kept: Name, lost: Name) {
   proved require @can_join(kept, lost)
+  claim never panics
+  claim terminates
   claim @total_air == old @total_air
   claim @air.get(kept) == old @air_in(kept) + old @air_in(lost) and not @air.has(lost)
   claim every other: Name {

@@ -38,6 +38,9 @@ pub live phase: Phase = if scene.act_out.running {
 // A lost foam can still be popped, for the pleasure of it.
 pub live is_ready = @phase is :choosing | :lost
 
+// Once a turn has been acted out, the player sees the very foam that the goal is judged on.
+tested claim if not scene.act_out.running { scene.drawing.foam == @foam }
+
 task follow_address {
   restart on address.requested
 

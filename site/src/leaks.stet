@@ -128,7 +128,7 @@ pub fn gain_of(leaks: [Leak], bubble: Name) -> Int {
 
 // Plays one round, and returns its leaks.
 pub fn trade(edit foam: Foam) -> List<Leak> {
-  claim result == next_leaks(old foam)
+  claim result == next_leaks(old foam) and can_pass(old foam, result)
   claim every bubble: Name {
     foam.air_in(bubble) == (old foam).air_in(bubble) + gain_of(result, bubble)
   }
@@ -143,14 +143,15 @@ pub fn trade(edit foam: Foam) -> List<Leak> {
 }
 
 // Each puff has somewhere to go, and no bubble is to give more than it has.
-pub spec fn can_pass(foam: Foam, leaks: [Leak]) -> Bool {
-  (every leak in leaks { leak.from != leak.to and foam.air.has(leak.to) })
-    and every bubble: Name { given_by(leaks, bubble) <= foam.air_in(bubble) }
+pub fn can_pass(foam: Foam, leaks: [Leak]) -> Bool {
+  leaks.all(leak => leak.from != leak.to and foam.air.has(leak.to))
+    and leaks.all(leak => given_by(leaks, leak.from) <= foam.air_in(leak.from))
 }
 
 pub fn pass_puffs(edit foam: Foam, leaks: [Leak]) {
   proved require can_pass(foam, leaks)
   claim never panics
+  claim terminates
   claim every bubble: Name {
     foam.air_in(bubble) == (old foam).air_in(bubble) + gain_of(leaks, bubble)
   }

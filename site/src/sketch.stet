@@ -6,7 +6,7 @@ import ./faithful { is_faithful }
 import ./foam { Foam }
 import ./layout { lay_out }
 import ./relax
-import ./turn { Event }
+import ./turn { Event, after }
 import ./walls { Name, Wall }
 
 // A bubble is drawn as if it held this many more puffs, so that the smallest has room for a label.
@@ -27,8 +27,12 @@ pub type Sketch {
   rooms: Map<Name, F64>,
   is_stalled: Bool = false,
 }
+  // Each wall has its curve, and there are no others.
+  claim @curves.map(curve => curve.wall) == @foam.walls
 
 pub fn Sketch.new(take foam: Foam) -> Sketch {
+  claim identical(result.foam, old foam)
+
   curves = lay_out(foam.walls)
   rooms = areas(curves)
   Sketch { foam, curves, rooms }
@@ -81,18 +85,19 @@ fn due_area(foam: Foam, bubble: Name) -> F64 {
 
 // Catches up with one event of a turn that began from this sketch's foam. No bead moves.
 pub fn Sketch.follow(edit self, event: Event) {
+  claim identical(some(@foam), after(old @foam, event))
+
+  next = after(@foam, event) else panic("the event is from another foam")
   match event {
-    :popped(pop) => @join(pop.kept, pop.lost)
-    :traded(leaks) => for leak in leaks { @foam.pass_puff(leak.from, leak.to) }
-    :vanished(bubble, heir) => @join(heir, bubble)
+    :popped(pop) => @join(pop.kept, pop.lost, next)
+    :traded(_) => @foam = next
+    :vanished(bubble, heir) => @join(heir, bubble, next)
   }
 }
 
-fn Sketch.join(edit self, kept: Name, lost: Name) {
-  if not @foam.can_join(kept, lost) { panic("the event is from another foam") }
-
+fn Sketch.join(edit self, kept: Name, lost: Name, take joined: Foam) {
   pieces = @curves.filter(curve => not curve.wall.parts(kept, lost))
-  @foam.join(kept, lost)
+  @foam = joined
   spare = pieces.filter(piece => not @foam.walls.any(wall => wall.id == piece.wall.id))
   @curves = @foam.walls.map(wall => {
     own = pieces.first_where(piece => piece.wall.id == wall.id) else panic("a wall is new")

@@ -2,7 +2,7 @@
 // once more whenever that makes some of them vanish.
 import ./flatness { has_an_heir }
 import ./foam { Foam }
-import ./leaks { Leak, trade }
+import ./leaks { Leak, can_pass, next_leaks, pass_puffs, trade }
 import ./mesh { has_a_wall }
 import ./walls { Name, Wall, films_between }
 
@@ -22,6 +22,24 @@ pub fn possible_pops(foam: Foam) -> List<Pop> {
   foam.walls.filter_map(pop_of).filter(pop => can_pop(foam, pop))
 }
 
+// What an event makes of a foam, or none if it couldn't happen to that one.
+pub fn after(take foam: Foam, event: Event) -> Foam? {
+  match event {
+    :popped(pop) if can_pop(foam, pop) => foam.join(pop.kept, pop.lost)
+    :traded(round) if can_pass(foam, round) => pass_puffs(edit foam, round)
+    :vanished(bubble, heir) if foam.can_join(heir, bubble) => foam.join(heir, bubble)
+    else => return none
+  }
+
+  foam
+}
+
+pub spec fn replayed(start: Foam, events: [Event]) -> Foam? {
+  last = events.last() else return start
+  earlier = replayed(start, events[..events.size - 1]) else return none
+  after(earlier, last)
+}
+
 // Plays a turn, and returns what happened in it.
 pub fn play(edit foam: Foam, pop: Pop) -> List<Event> {
   require can_pop(foam, pop)
@@ -33,21 +51,32 @@ pub fn play(edit foam: Foam, pop: Pop) -> List<Event> {
   claim terminates
   claim never panics
 
+  // The events tell the whole story, so whoever follows them ends up with this very foam.
+  claim identical(some(foam), replayed(old foam, result))
+
   foam.join(pop.kept, pop.lost)
+  prove identical(some(foam), after(old foam, :popped(pop)))
   var events: List<Event> = [:popped(pop)]
   loop {
+    invariant identical(some(foam), replayed(old foam, events))
     decreases foam.air.size
 
-    events.push(:traded(trade(edit foam)))
+    spec untraded = foam
+    round = trade(edit foam)
+    prove identical(some(foam), after(untraded, :traded(round)))
+    events.push(:traded(round))
     if first_empty(foam) is none { return events }
     spec before = foam.air.size
     while first_empty(foam) is some(bubble) {
+      invariant identical(some(foam), replayed(old foam, events))
       invariant foam.air.size < before
         or (foam.air.size == before and first_empty(foam) is not none)
       decreases foam.air.size
 
+      spec unjoined = foam
       heir = heir_of(foam, bubble)
       foam.join(heir, bubble)
+      prove identical(some(foam), after(unjoined, :vanished(bubble, heir)))
       events.push(:vanished(bubble, heir))
     }
   }

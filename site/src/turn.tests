@@ -45,3 +45,13 @@ test "whole games go as they do in the model" (seed: u32) {
   // There's always a film to pop until a single bubble fills the frame.
   expect foam.air.size == 1
 }
+
+test "an event from another foam can't be followed" {
+  foam = foam_of("A9:BCDEF B1:*CAF C6:*DAB D6:*EAC E6:*FAD F6:*BAE")
+  puff = Leak { from: 'B', to: 'A', film: 0 }
+  expect after(foam, :traded([puff]))?.air_in('A') == 10
+  expect after(foam, :traded([puff, puff])) is none
+  expect after(foam, :traded([Leak { ..puff, to: 'G' }])) is none
+  expect after(foam, :popped(Pop { kept: 'B', lost: 'D' })) is none
+  expect after(foam, :vanished('B', 'D')) is none
+}
