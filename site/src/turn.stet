@@ -40,6 +40,28 @@ pub spec fn replayed(start: Foam, events: [Event]) -> Foam? {
   after(earlier, last)
 }
 
+// The rules call for this event next. A round follows the pop. After that the emptied bubbles go,
+// by letter, and there's another round once the last of them has.
+spec fn is_due(foam: Foam, previous: Event, event: Event) -> Bool {
+  opaque
+
+  match event {
+    :popped(_) => false
+    :traded(round) => round == next_leaks(foam)
+      and (previous is :popped(_) or (previous is :vanished(_, _) and first_empty(foam) is none))
+    :vanished(bubble, heir) =>
+      previous is not :popped(_) and first_empty(foam) == bubble and is_heir(foam, bubble, heir)
+  }
+}
+
+spec fn is_by_the_rules(start: Foam, pop: Pop, events: [Event]) -> Bool {
+  if events.size <= 1 { return events == [:popped(pop)] }
+  earlier = events[..events.size - 1]
+  foam = replayed(start, earlier) else return false
+  is_by_the_rules(start, pop, earlier)
+    and is_due(foam, earlier[earlier.size - 1], events[earlier.size])
+}
+
 // Plays a turn, and returns what happened in it.
 pub fn play(edit foam: Foam, pop: Pop) -> List<Event> {
   require can_pop(foam, pop)
@@ -53,37 +75,49 @@ pub fn play(edit foam: Foam, pop: Pop) -> List<Event> {
 
   // The events tell the whole story, so whoever follows them ends up with this very foam.
   claim identical(some(foam), replayed(old foam, result))
+  claim is_by_the_rules(old foam, pop, result) and result.last() is some(:traded(_))
 
   foam.join(pop.kept, pop.lost)
   prove identical(some(foam), after(old foam, :popped(pop)))
   var events: List<Event> = [:popped(pop)]
   loop {
     invariant identical(some(foam), replayed(old foam, events))
+    invariant is_by_the_rules(old foam, pop, events)
+    invariant events.last() is some(:popped(_))
+      or (events.last() is some(:vanished(_, _)) and first_empty(foam) is none)
     decreases foam.air.size
 
     spec untraded = foam
     round = trade(edit foam)
     prove identical(some(foam), after(untraded, :traded(round)))
+    prove is_due(untraded, events[events.size - 1], :traded(round))
     events.push(:traded(round))
     if first_empty(foam) is none { return events }
     spec before = foam.air.size
     while first_empty(foam) is some(bubble) {
       invariant identical(some(foam), replayed(old foam, events))
-      invariant foam.air.size < before
-        or (foam.air.size == before and first_empty(foam) is not none)
+      invariant is_by_the_rules(old foam, pop, events)
+      invariant (foam.air.size < before and events.last() is some(:vanished(_, _)))
+        or (foam.air.size == before
+          and first_empty(foam) is not none
+          and events.last() is some(:traded(_)))
       decreases foam.air.size
 
       spec unjoined = foam
       heir = heir_of(foam, bubble)
       foam.join(heir, bubble)
       prove identical(some(foam), after(unjoined, :vanished(bubble, heir)))
+      prove is_due(unjoined, events[events.size - 1], :vanished(bubble, heir))
       events.push(:vanished(bubble, heir))
     }
   }
 }
 
 fn first_empty(foam: Foam) -> Name? {
-  claim if result is some(bubble) { foam.air.get(bubble) == 0 }
+  claim if result is some(bubble) {
+    foam.air.get(bubble) == 0 and every other, puffs in foam.air { puffs > 0 or bubble <= other }
+  }
+
   claim if result is none {
     every _, puffs in foam.air { puffs > 0 }
   }
@@ -97,14 +131,17 @@ fn first_empty(foam: Foam) -> Name? {
 }
 
 // An emptied bubble's place goes to its neighbor with the most sides, or the earliest of those.
+spec fn is_heir(foam: Foam, bubble: Name, heir: Name) -> Bool {
+  foam.can_join(heir, bubble) and every other: Name {
+    if foam.can_join(other, bubble) and other != heir { foam.outranks(heir, other) }
+  }
+}
+
 // Walls in a plane can't cross, so at least one neighbor shares just one film with it.
 fn heir_of(foam: Foam, bubble: Name) -> Name {
   proved require foam.air.has(bubble) and foam.air.size > 1
   claim never panics
-  claim foam.can_join(result, bubble)
-  claim every other: Name {
-    if foam.can_join(other, bubble) and other != result { foam.outranks(result, other) }
-  }
+  claim is_heir(foam, bubble, result)
 
   proof has_an_heir(foam.walls, foam.air, bubble)
   neighbors = foam.bubbles().filter(other => foam.can_join(other, bubble))
