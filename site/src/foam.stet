@@ -43,7 +43,18 @@ pub fn Foam.neighbors_of(self, bubble: Name) -> List<Name> {
 }
 
 pub fn Foam.is_floating(self, bubble: Name) -> Bool {
+  claim result == not adjoin(@walls, bubble, none)
+
   not @walls.any(wall => wall.left == bubble and not wall.is_film())
+}
+
+// Each bubble that floats now was floating before.
+pub spec fn floats_no_more_than(now: Foam, before: Foam) -> Bool {
+  every bubble: Name {
+    if now.air.has(bubble) and now.is_floating(bubble) {
+      before.air.has(bubble) and before.is_floating(bubble)
+    }
+  }
 }
 
 // Two bubbles that share several films have others between them, which joining would cut adrift.
@@ -72,6 +83,8 @@ pub fn Foam.join(edit self, kept: Name, lost: Name) {
       adjoin(@walls, a, b) == adjoin_once_joined(old @walls, kept, lost, a, b)
     }
   }
+
+  claim floats_no_more_than(self, old self)
 
   // The joined bubble has the sides of both, less four. The last bubble has just the wire.
   claim @sides_of(kept)

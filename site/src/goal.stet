@@ -1,5 +1,5 @@
 // The arrangement that a puzzle asks for.
-import ./foam { Foam }
+import ./foam { Foam, floats_no_more_than }
 import ./walls { Name }
 
 pub data Goal {
@@ -31,3 +31,12 @@ pub fn Goal.is_met_by(self, foam: Foam) -> Bool {
 
 // A bubble never leaves the wire, so once too few are floating there's no way on.
 pub fn Goal.is_lost_in(self, foam: Foam) -> Bool { floating_bubbles(foam).size < @floating.size }
+
+// A player is never told that a game is lost when it's won, or when more turns could win it.
+pub proof fn lost_is_for_good(goal: Goal, before: Foam, now: Foam) {
+  require goal.is_lost_in(before), floats_no_more_than(now, before)
+  claim goal.is_lost_in(now) and not goal.is_met_by(now)
+
+  permutation_distinct(now.air.keys(), now.bubbles(), bubble => bubble)
+  pigeonhole(floating_bubbles(now), bubble => bubble, floating_bubbles(before))
+}

@@ -135,6 +135,7 @@ pub fn trade(edit foam: Foam) -> List<Leak> {
 
   claim foam.total_air == old foam.total_air
   claim foam.walls == old foam.walls and foam.air.size == old foam.air.size
+  claim every bubble: Name { foam.air.has(bubble) == (old foam).air.has(bubble) }
 
   leaks = next_leaks(foam)
   prove every leak in leaks { has_a_wall(foam.walls, leak.to) }
@@ -158,6 +159,7 @@ pub fn pass_puffs(edit foam: Foam, leaks: [Leak]) {
 
   claim foam.total_air == old foam.total_air
   claim foam.walls == old foam.walls and foam.air.size == old foam.air.size
+  claim every bubble: Name { foam.air.has(bubble) == (old foam).air.has(bubble) }
 
   for at, leak in leaks {
     invariant every bubble: Name {

@@ -1,7 +1,7 @@
 // A turn is one pop and all that follows from it. The bubbles trade air once after the pop, and
 // once more whenever that makes some of them vanish.
 import ./flatness { has_an_heir }
-import ./foam { Foam }
+import ./foam { Foam, floats_no_more_than }
 import ./leaks { Leak, can_pass, next_leaks, pass_puffs, trade }
 import ./mesh { has_a_wall }
 import ./walls { Name, Wall, films_between }
@@ -12,6 +12,12 @@ pub data Pop { kept: Name, lost: Name }
 pub type Event = popped(Pop) | traded(List<Leak>) | vanished(bubble: Name, heir: Name)
 
 pub fn pop_of(wall: Wall) -> Pop? {
+  claim if result is some(pop) {
+    wall.parts(pop.kept, pop.lost) and pop.kept <= pop.lost
+  } else {
+    not wall.is_film()
+  }
+
   right = try wall.right
   Pop { kept: min(wall.left, right), lost: max(wall.left, right) }
 }
@@ -73,6 +79,9 @@ pub fn play(edit foam: Foam, pop: Pop) -> List<Event> {
   claim terminates
   claim never panics
 
+  // No bubble leaves the wire.
+  claim floats_no_more_than(foam, old foam)
+
   // The events tell the whole story, so whoever follows them ends up with this very foam.
   claim identical(some(foam), replayed(old foam, result))
   claim is_by_the_rules(old foam, pop, result) and result.last() is some(:traded(_))
@@ -82,6 +91,7 @@ pub fn play(edit foam: Foam, pop: Pop) -> List<Event> {
   var events: List<Event> = [:popped(pop)]
   loop {
     invariant identical(some(foam), replayed(old foam, events))
+    invariant floats_no_more_than(foam, old foam)
     invariant is_by_the_rules(old foam, pop, events)
     invariant events.last() is some(:popped(_))
       or (events.last() is some(:vanished(_, _)) and first_empty(foam) is none)
@@ -96,6 +106,7 @@ pub fn play(edit foam: Foam, pop: Pop) -> List<Event> {
     spec before = foam.air.size
     while first_empty(foam) is some(bubble) {
       invariant identical(some(foam), replayed(old foam, events))
+      invariant floats_no_more_than(foam, old foam)
       invariant is_by_the_rules(old foam, pop, events)
       invariant (foam.air.size < before and events.last() is some(:vanished(_, _)))
         or (foam.air.size == before
