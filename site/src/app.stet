@@ -2,11 +2,14 @@
 import icons { Icon }
 import widgets/tooltips
 import ./help { Help }
+import ./ink { CanvasLettering, Lettering }
 import ./keys
 import ./panel { Brief, Controls }
 import ./picker { Picker }
 import ./sound
 import ./stage { Stage }
+
+with Lettering = CanvasLettering {}
 
 view Page() {
   var is_picking = false

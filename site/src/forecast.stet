@@ -1,7 +1,7 @@
 // What the bubbles' labels say: the foam as it is, or as a pop and its first round would leave it.
 import ./foam { Foam }
 import ./leaks { Leak, gain_of, next_leaks }
-import ./turn { Pop, can_pop }
+import ./turn { Pop, after, can_pop }
 import ./walls { Name }
 import ./words
 
@@ -11,6 +11,15 @@ pub data Forecast { foam: Foam, pop: Pop? = none, leaks: List<Leak> = [] }
 pub data Label { name: Name, air: Int?, gain: Int, caption: Text, sides: Int, is_floating: Bool }
 
 pub fn Forecast.new(take foam: Foam, choice: Pop?) -> Forecast {
+  // It foretells just the join and the first round that the turn would have.
+  claim if choice is some(pop) and can_pop(old foam, pop) {
+    result.pop == pop
+      and identical(some(result.foam), after(old foam, :popped(pop)))
+      and result.leaks == next_leaks(result.foam)
+  } else {
+    result.pop is none and identical(result.foam, old foam) and result.leaks.is_empty()
+  }
+
   pop = choice else return Forecast { foam }
   if not can_pop(foam, pop) { return Forecast { foam } }
 
@@ -20,6 +29,15 @@ pub fn Forecast.new(take foam: Foam, choice: Pop?) -> Forecast {
 }
 
 pub fn Forecast.label_for(self, name: Name) -> Label {
+  claim result.name == name
+  claim if @pop?.lost == name {
+    result.air is none
+  } else {
+    result.air == @foam.air_in(name)
+      and result.sides == @foam.sides_of(name)
+      and result.gain == gain_of(@leaks, name)
+  }
+
   if @pop is some(pop) and name == pop.lost {
     return Label { ..@own_label(pop.kept), name, air: none, gain: 0, caption: "joins {pop.kept}" }
   }

@@ -31,19 +31,29 @@ pub fn dot(pen: Pen, center: Point, radius: F64, color: Str) {
   pen.fill()
 }
 
-pub fn write(pen: Pen, text: Str, center: Point, size: F64, color: Str) {
-  pen.save()
-  pen.translate(center.x, center.y)
-  pen.scale(1.0 / text_scale, 1.0 / text_scale)
-  pen.font = "600 {(size * text_scale).round()}px ui-rounded, system-ui, sans-serif"
-  pen.text_align = :center
-  pen.text_baseline = :middle
+// A canvas can't be asked what's written on it, so text goes through a port, where a test can read
+// it.
+pub port Lettering {
+  write(pen: Pen, text: Str, center: Point, size: F64, color: Str)
+}
 
-  // A dark edge keeps a label legible where it strays over a film or the wire.
-  pen.stroke_style = "rgb(16 14 44 / 0.45)"
-  pen.line_width = 4
-  pen.stroke_text(text, 0, 0)
-  pen.fill_style = color
-  pen.fill_text(text, 0, 0)
-  pen.restore()
+pub data CanvasLettering {}
+
+pub CanvasLettering is Lettering {
+  fn write(self, pen: Pen, text: Str, center: Point, size: F64, color: Str) {
+    pen.save()
+    pen.translate(center.x, center.y)
+    pen.scale(1.0 / text_scale, 1.0 / text_scale)
+    pen.font = "600 {(size * text_scale).round()}px ui-rounded, system-ui, sans-serif"
+    pen.text_align = :center
+    pen.text_baseline = :middle
+
+    // A dark edge keeps a label legible where it strays over a film or the wire.
+    pen.stroke_style = "rgb(16 14 44 / 0.45)"
+    pen.line_width = 4
+    pen.stroke_text(text, 0, 0)
+    pen.fill_style = color
+    pen.fill_text(text, 0, 0)
+    pen.restore()
+  }
 }

@@ -4,7 +4,7 @@ import math { pi }
 import ./colors { hue_for }
 import ./curve { Curve }
 import ./forecast { Label }
-import ./ink { Pen, dot, stroke, trace_circle, trace_line, write }
+import ./ink { Pen, dot, stroke, trace_circle, trace_line }
 import ./point { Point }
 import ./shape { Shape }
 

@@ -2,7 +2,7 @@
 import browser
 import ./curve { Curve }
 import ./forecast { Label }
-import ./ink { Pen, stroke, trace_line, write }
+import ./ink { Lettering, Pen, stroke, trace_line }
 import ./point { Point }
 import ./shape { Shape }
 
@@ -23,19 +23,25 @@ pub fn paint_label(pen: Pen, shape: Shape, label: Label) {
   size = (shape.inner_radius() * 0.7).clamp(0.085, 0.135)
   small = max(size * 0.4, 0.05)
   center = shape.heart - Point { y: size * 0.16 }
-  write(pen, label.caption, center + Point { y: size * 0.76 }, small, "#ffffffd8")
+  Lettering.write(pen, label.caption, center + Point { y: size * 0.76 }, small, "#ffffffd8")
 
   air = label.air else {
-    write(pen, "{label.name}", center + Point { y: size * 0.15 }, small, "#ffffffb0")
+    Lettering.write(pen, "{label.name}", center + Point { y: size * 0.15 }, small, "#ffffffb0")
     return
   }
 
   half_width = size * 0.36 * F64("{air}".size)
-  write(pen, "{air}", center, size, "white")
-  write(pen, "{label.name}", center - Point { x: half_width + small * 0.65 }, small, "#ffffffb0")
+  Lettering.write(pen, "{air}", center, size, "white")
+  Lettering.write(
+    pen,
+    "{label.name}",
+    center - Point { x: half_width + small * 0.65 },
+    small,
+    "#ffffffb0",
+  )
   if label.gain != 0 {
     (sign, color) = if label.gain > 0 { ("+", gaining) } else { ("−", losing) }
-    write(
+    Lettering.write(
       pen,
       "{sign}{label.gain.abs()}",
       center + Point { x: half_width + small },
