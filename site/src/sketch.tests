@@ -24,6 +24,10 @@ test "a game's drawing is always faithful, and comes to rest with room for every
     expect sketch.curves.all(curve => curve.beads.all(bead => bead.velocity.length() < 0.002))
     expect areas(sketch.curves).all((bubble, area) => area.is_near(due_area(foam, bubble), 0.05))
 
+    // The wire is painted as a circle, wherever its stretches are.
+    wire = sketch.curves.filter(curve => not curve.wall.is_film()).flat_map(curve => curve.points())
+    expect wire.all(at => at.length().is_near(1.0, 1e-9))
+
     pop = rng.choice(possible_pops(foam)) else return
     for event in play(edit foam, pop) {
       sketch.follow(event)
