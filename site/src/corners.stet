@@ -46,10 +46,7 @@ pub proof fn has_a_third(walls: [Wall], junction: Int, a: Region, b: Region) {
   claim is_corner(walls, junction, a, b, next_round(walls, junction, b))
 
   c = next_round(walls, junction, b)
-  d = next_round(walls, junction, c)
-  goes_on(walls, junction, a, b)
   goes_on(walls, junction, b, c)
-  goes_on(walls, junction, c, d)
   here = walls.filter(wall => wall.ends_at(junction))
   prove walls_at(walls, junction) == 3
   prove here == [here[0], here[1], here[2]]
@@ -69,11 +66,6 @@ proof fn goes_on(walls: [Wall], junction: Int, a: Region, b: Region) {
   claim has_spoke(walls, junction, b, next_round(walls, junction, b))
 
   prove stops(walls, b, junction) > 0
-  prove starts(walls, b, junction) > 0
-
-  if walls.first_where(it => it.borders(b) and it.start(b) == junction) is some(wall) {
-    prove has_spoke(walls, junction, b, wall.left) or has_spoke(walls, junction, b, wall.right)
-  }
 }
 
 proof fn three_make_a_ring(

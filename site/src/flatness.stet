@@ -17,10 +17,8 @@ pub proof fn has_an_heir(walls: [Wall], bubbles: Map<Name, Int>, bubble: Name) {
   claim any heir: Name { films_between(walls, heir, bubble) == 1 }
 
   if every other: Name { films_between(walls, other, bubble) != 1 } {
-    prove has_a_wall(walls, bubble)
     if walls.first_where(it => it.borders(bubble)) is some(wall) {
       ladder = [Rung { region: beyond(wall, bubble), just_above: bubble }]
-      prove is_ladder(walls, bubble, ladder)
       climb(walls, bubbles, bubble, ladder)
     }
   }
@@ -137,6 +135,8 @@ proof fn walk_enters(
     }
 
     prove stays_in(walls, region, outside) and has_one_outline(walls, region)
+
+    // So the neighbors are all outside the group or all in it, and yet there's one of each.
     prove is_all_or_none(walls, region, outside)
   }
 }
@@ -170,22 +170,11 @@ proof fn add_rung(
   claim is_ladder(walls, bubble, longer)
 
   prove every other: Region {
-    is_placed(bubble, longer, other) == (other == region or is_placed(bubble, ladder, other))
-  }
-
-  prove every other: Region {
     height(longer, other)
       == if other == region { 2 * height(ladder, low) + 1 } else { 2 * height(ladder, other) }
   }
 
-  prove has_no_ties(bubble, longer)
   prove lies_between(walls, bubble, longer, region, low, high)
-  prove is_on_slope(walls, bubble, longer, region)
-  prove every other: Region {
-    if other != region and is_on_slope(walls, bubble, ladder, other) {
-      is_on_slope(walls, bubble, longer, other)
-    }
-  }
 }
 
 // Each new region has a junction with two that are placed, and it goes between those.
@@ -256,7 +245,6 @@ proof fn all_are_placed(walls: [Wall], bubble: Name, ladder: [Rung]) {
 
   placed = SpecSet.of(regions_of(walls)).filter(region => is_placed(bubble, ladder, region))
   prove is_cut_off(walls, placed) and placed.has(bubble)
-  prove every wall in walls { placed.has(wall.left) }
 }
 
 spec fn owner(walls: [Wall], bubble: Name, ladder: [Rung], junction: Int) -> Region {
@@ -322,14 +310,6 @@ proof fn owns_both(
   require owner(walls, bubble, ladder, first) == region,
     owner(walls, bubble, ladder, second) == region
   claim ends_owned(walls, bubble, ladder, region)
-    >= walls_at(walls, first) + if first == second { 0 } else { walls_at(walls, second) }
-
-  ends_add_up(walls, junction => owner(walls, bubble, ladder, junction) == region, first, second)
-}
-
-proof fn ends_add_up(walls: [Wall], is_owned: fn(Int) -> Bool, first: Int, second: Int) {
-  require is_owned(first), is_owned(second)
-  claim walls.count(wall => is_owned(wall.from)) + walls.count(wall => is_owned(wall.to))
     >= walls_at(walls, first) + if first == second { 0 } else { walls_at(walls, second) }
 }
 
@@ -413,7 +393,6 @@ proof fn region_owns_some(walls: [Wall], bubble: Name, ladder: [Rung], region: R
   if adjoin(walls, bubble, region) {
     neighbor_owns_some(walls, bubble, ladder, region)
   } else {
-    prove is_placed(bubble, ladder, region) and is_on_slope(walls, bubble, ladder, region)
     prove every low: Region {
       every high: Region {
         if lies_between(walls, bubble, ladder, region, low, high) {
@@ -437,21 +416,12 @@ proof fn no_end_has_two_owners(walls: [Wall], bubble: Name, ladder: [Rung], name
     earlier = names[..names.size - 1]
     no_end_has_two_owners(walls, bubble, ladder, earlier)
     prove names == earlier + [last]
-    one_more_owner(walls, wall => owner(walls, bubble, ladder, wall.from), earlier, last)
-    one_more_owner(walls, wall => owner(walls, bubble, ladder, wall.to), earlier, last)
   }
 }
 
 // It's one of these bubbles, or the open air.
 spec fn is_among(region: Region, names: [Name]) -> Bool {
   if region is some(name) { names.has(name) } else { true }
-}
-
-proof fn one_more_owner(walls: [Wall], owner_of: fn(Wall) -> Region, names: [Name], name: Name) {
-  require not names.has(name)
-  claim walls.count(wall => is_among(owner_of(wall), names + [name]))
-    == walls.count(wall => is_among(owner_of(wall), names))
-      + walls.count(wall => owner_of(wall) == name)
 }
 
 proof fn count_junctions(walls: [Wall], bubbles: Map<Name, Int>, bubble: Name, ladder: [Rung]) {
@@ -463,7 +433,6 @@ proof fn count_junctions(walls: [Wall], bubbles: Map<Name, Int>, bubble: Name, l
 
   if every other: Name { films_between(walls, other, bubble) != 1 } {
     others = SpecSet.of(bubbles.keys()).without(bubble).keys()
-    prove others.size == bubbles.size - 1
     prove every name in others { ends_owned(walls, bubble, ladder, name) >= 6 } by {
       region_owns_some(walls, bubble, ladder, name)
     }

@@ -40,8 +40,7 @@ pub fn next_leaks(foam: Foam) -> List<Leak> {
   // A film passes one puff at most, whichever way.
   claim every film: Int { passed_by(result, film) <= 1 }
 
-  // A film that could leak is left out only if its giver's puffs all went to takers that rank as
-  // high.
+  // A bubble that's short never passes over a neighbor for one that ranks lower.
   claim every outlet in outlets(foam) {
     every leak in result {
       if leak.from == outlet.from and foam.outranks(outlet.to, leak.to) { result.has(outlet) }
@@ -70,10 +69,6 @@ pub fn next_leaks(foam: Foam) -> List<Leak> {
       every passed in leaks {
         if passed.from == outlet.from and foam.outranks(outlet.to, passed.to) { leaks.has(outlet) }
       }
-    }
-
-    prove every outlet in queue {
-      if foam.outranks(outlet.to, leak.to) { queue[..at].has(outlet) }
     }
 
     if given_by(leaks, leak.from) < foam.air_in(leak.from) { leaks.push(leak) }
@@ -138,7 +133,6 @@ pub fn trade(edit foam: Foam) -> List<Leak> {
   claim every bubble: Name { foam.air.has(bubble) == (old foam).air.has(bubble) }
 
   leaks = next_leaks(foam)
-  prove every leak in leaks { has_a_wall(foam.walls, leak.to) }
   pass_puffs(edit foam, leaks)
   leaks
 }

@@ -155,8 +155,6 @@ fn all_lead_to_all<Place: Key + Copy>(steps: [(Place, Place)]) -> Bool {
     invariant lead_through(steps, hub, before_hub, after_hub)
 
     for (from, to) in steps {
-      invariant lead_through(steps, hub, before_hub, after_hub)
-
       if after_hub.has(from) and not after_hub.has(to) { after_hub.push(to) }
       if before_hub.has(to) and not before_hub.has(from) { before_hub.push(from) }
     }

@@ -99,7 +99,7 @@ pub fn play(edit foam: Foam, pop: Pop) -> List<Event> {
 
     spec untraded = foam
     round = trade(edit foam)
-    prove identical(some(foam), after(untraded, :traded(round)))
+
     prove is_due(untraded, events[events.size - 1], :traded(round))
     events.push(:traded(round))
     if first_empty(foam) is none { return events }

@@ -47,7 +47,6 @@ proof fn hand_over_leaves_two_bends(
     }
   }
 
-  film_is_the_only_one(walls, film, kept, lost)
   hand_over_keeps_neighbors(walls, film, kept, lost, rest)
   hand_over_keeps_one_piece(walls, film, kept, lost, rest)
   hand_over_closes_outlines(walls, kept, lost)
@@ -63,12 +62,6 @@ proof fn hand_over_leaves_two_bends(
       }
     }
   }
-}
-
-proof fn film_is_the_only_one(walls: [Wall], film: Wall, kept: Name, lost: Name) {
-  require is_mesh(walls), films_between(walls, kept, lost) == 1
-  require walls.has(film), film.parts(kept, lost)
-  claim is_hand_over(walls, film, kept, lost, handed(walls, kept, lost))
 }
 
 proof fn hand_over_keeps_counts(walls: [Wall], film: Wall, kept: Name, lost: Name) {
@@ -155,7 +148,6 @@ proof fn hand_over_keeps_one_piece(
   } by {
     wider = if group.has(kept) { group.with_key(lost) } else { group.without(lost) }
     prove is_cut_off(walls, wider)
-    prove every wall in walls { wider.has(wall.left) == wider.has(film.left) }
   }
 }
 
@@ -173,7 +165,6 @@ proof fn outline_is_kept(
 
   if region != lost {
     prove stays_in(walls, region, group) and has_one_outline(walls, region)
-    prove is_all_or_none(walls, region, group)
   }
 }
 
@@ -195,22 +186,9 @@ proof fn outlines_merge(
     or (group.has(film.start(kept)) and not group.has(film.stop(kept)))
   prove stays_in(walls, lost, group)
     or (group.has(film.start(lost)) and not group.has(film.stop(lost)))
-  prove is_all_or_none(walls, kept, group) or is_all_or_none(walls, lost, group)
 
-  is_in = group.has(film.from)
-  prove group.has(film.to) == is_in
-  prove is_all_or_none(walls, kept, group) and is_all_or_none(walls, lost, group)
-  prove every wall in walls {
-    if wall.borders(kept) or wall.borders(lost) {
-      group.has(wall.from) == is_in and group.has(wall.to) == is_in
-    }
-  }
-
-  prove every wall in rest {
-    if wall.borders(kept) {
-      group.has(wall.from) == is_in and group.has(wall.to) == is_in
-    }
-  }
+  // One of the two outlines is then wholly in the group or out of it, and so is the film.
+  prove group.has(film.from) == group.has(film.to)
 }
 
 proof fn only_one_is_lost(walls: [Wall], film: Wall, kept: Name, lost: Name, after: [Wall]) {
@@ -228,7 +206,6 @@ proof fn only_one_is_lost(walls: [Wall], film: Wall, kept: Name, lost: Name, aft
     prove adjoin(after, kept, next_round(walls, film.from, film.right))
     if walls.first_where(it => it.borders(region)) is some(wall) {
       now = renamed(wall, kept, lost)
-      prove adjoin(walls, wall.left, wall.right)
       prove wall.parts(kept, lost) or adjoin(after, now.left, now.right)
     }
 

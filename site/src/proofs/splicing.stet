@@ -27,7 +27,6 @@ proof fn bend_is_smooth(walls: [Wall], junction: Int, first: Int, second: Int) {
   claim carries_on(walls[first], walls[second], junction)
 
   (left, right) = (walls[first].left, walls[first].right)
-  prove starts(walls, left, junction) == stops(walls, left, junction) > 0
   prove starts(walls, right, junction) == stops(walls, right, junction) > 0
 }
 
@@ -54,8 +53,6 @@ proof fn bend_is_open(walls: [Wall], junction: Int, first: Int, second: Int) {
   if far_end(wall, junction) == far_end(walls[second], junction) {
     far = far_end(wall, junction)
     rest = walls.without(second).without(first)
-    prove outlines_close(rest)
-    prove walls_at(rest, far) <= 1
     no_loose_end(rest, far)
     prove every at, other in walls {
       other.ends_at(junction) or rest[at - Int(at > first) - Int(at > second)] == other
@@ -66,7 +63,6 @@ proof fn bend_is_open(walls: [Wall], junction: Int, first: Int, second: Int) {
     ends = SpecSet<Int>().with_key(wall.from).with_key(wall.to)
     pair = SpecSet<Region>().with_key(wall.left).with_key(wall.right)
     prove stays_in(walls, wall.left, ends) and stays_in(walls, wall.right, ends)
-    prove has_one_outline(walls, wall.left) and has_one_outline(walls, wall.right)
     prove is_all_or_none(walls, wall.left, ends) and is_all_or_none(walls, wall.right, ends)
     prove every other in walls {
       if other.borders(wall.left) or other.borders(wall.right) { other.ends_at(junction) }
@@ -96,12 +92,6 @@ proof fn splice_replaces(walls: [Wall], junction: Int, first: Int, second: Int) 
     junction,
     extended(walls[first], walls[second], junction),
   )
-
-  after = spliced(walls, junction, first, second)
-  prove after[first] == extended(walls[first], walls[second], junction)
-  prove every at, wall in walls {
-    wall.ends_at(junction) or after[if at < second { at } else { at - 1 }] == wall
-  }
 }
 
 proof fn splice_keeps_outline(
@@ -128,25 +118,8 @@ proof fn splice_keeps_outline(
     group.without(junction)
   }
 
-  prove not long.ends_at(junction)
-  prove if long.borders(region) and group.has(long.start(region)) { group.has(long.stop(region)) }
   prove stays_in(walls, region, wider)
-  prove has_one_outline(walls, region)
   prove is_all_or_none(walls, region, wider)
-  if walls.first_where(it => it.borders(region)) is some(one) {
-    is_in = wider.has(one.start(region))
-    prove every wall in walls {
-      if wall.borders(region) {
-        wider.has(wall.from) == is_in and wider.has(wall.to) == is_in
-      }
-    }
-
-    prove every wall in after {
-      if wall.borders(region) {
-        group.has(wall.from) == is_in and group.has(wall.to) == is_in
-      }
-    }
-  }
 }
 
 proof fn splice_keeps_one_piece(
@@ -230,9 +203,7 @@ proof fn splice_is_sound(walls: [Wall], junction: Int, first: Int, second: Int) 
     at == first or at == second or rest[at - Int(at > first) - Int(at > second)] == wall
   }
 
-  prove is_bend(walls, junction, first, second)
   bend_is_smooth(walls, junction, first, second)
-  splice_replaces(walls, junction, first, second)
   if walls.size > 2 {
     splice_keeps_net(walls, junction, first, second)
     splice_takes_a_corner(walls, junction, first, second)
