@@ -40,29 +40,53 @@ SPEC.md leaves the details open, and they were decided as follows.
 - **Air is whole puffs, and the total never changes,** in a pop, a round or a whole turn. No bubble
   has less than none. Joining two bubbles adds their air, and touches no other's.
 - **A leak's direction depends only on the two side counts.** Each puff goes through a film between
-  its two bubbles, toward the one with more sides. A bubble gives as many puffs as it has such
-  films, or all that it has, and its air changes by just what it gave and got.
-- A turn always ends, with fewer bubbles than before and none of them empty.
+  its two bubbles, toward the one with more sides, and a film passes one puff at most in a round. A
+  bubble gives as many puffs as it has such films, or all that it has, and its air changes by just
+  what it gave and got. If it's short, more sides come first, and then earlier letters.
+- **A pop changes the walls as the rules say.** The lost bubble bounds no wall. The joined one has
+  the neighbors of both, and their sides less four, or just the wire if it's the last. Any other
+  bubble loses a side for each end of the film that's one of its corners, and no others meet or part.
+- **The walls always fit together.** Each wall's bubbles exist, and each bubble has a wall. Until
+  one bubble is left, three walls meet at each junction, each bubble has a single outline, and the
+  foam is flat and in one piece.
+- **An emptied bubble always has an heir,** and a turn that begins with an allowed pop never panics.
+  It always ends, with fewer bubbles than before and none of them empty. Its rounds and vanishings
+  come in the order above, with the heirs that the rules name.
+- **A turn's events tell all that it did.** A drawing that starts from the same foam, and follows
+  them in order, ends up with the very foam that the goal is judged on, and one curve for each wall.
+- No bubble leaves the wire, so a game that's called lost can't be won by more pops.
+- A preview has the turn's own join and first round. A bubble's label is given that bubble's air,
+  sides and gain.
 - Smoothing the drawing leaves the foam's walls and air as they were.
 
-The proofs are about calls that don't panic. A vanishing bubble with no neighbor to take its place
-would panic, and it's only tested that there always is one.
+Apart from the turn itself, the proofs are about calls that don't panic. They stop short of the
+page, and say nothing of where a curve or a label is drawn.
 
 ## What's checked as it runs
 
-**Smoothing never changes which bubbles touch in the picture.** The physics only proposes a move.
-It's refused if walls would cross or come apart, or a bubble would turn inside out. It's proved that
-no smoothing gets past that check. The check itself is only tested, and so is the picture that a
-new puzzle or a pop starts from.
+- **Smoothing never changes which bubbles touch in the picture.** The physics only proposes a move.
+  It's refused if walls would cross, come apart or touch where there's no junction, or a bubble
+  would turn inside out. It's proved that no smoothing gets past that check. The check itself is
+  only tested, by examples and against an exact model on a grid, which leaves out rounding.
+- A new foam's walls are checked once, and it panics if they don't fit together. It's proved that
+  no bad foam passes. That the listed and fresh puzzles do pass is only tested.
 
 ## What's only tested
 
-- How a pop rewires the walls, the side counts that follow, the ties, and the order of a turn's
-  rounds and vanishings. Random games are compared with a second model of the rules.
+- That the page hands each event to the drawing. Every page test compares the shown foam with the
+  judged one, whenever no turn is being acted out.
+- That the curves can be pieced together after a pop, and that the picture which a pop or a new
+  puzzle starts from is a true one.
 - Goals, hints and pars. Each listed puzzle and forty fresh ones are solved by search.
-- That the curves come to rest, with room for each bubble, and that its label is centered inside it.
-- The page, by mouse, finger and keys. Tests read back its words and figures, and a few of the
-  canvas's pixels. They check what a label should say, but not its painted letters, or any sound.
+- That the curves come to rest, with room for each bubble and the wire still round, and that a
+  bubble's label is centered inside it.
+- That the figures painted in a bubble are its own. Tests read what's written on the canvas and
+  where, in a preview, after a turn and after Undo. They see that it leaves ink, but don't read the
+  letters from the pixels.
+- The rest of the page, by mouse, finger and keys. Tests read back its words and figures, and a few
+  of the canvas's pixels, but hear no sound.
+
+Random games are also compared with a second model of the rules, which has no walls or junctions.
 
 ## The code
 
@@ -70,7 +94,8 @@ It's all in site/src.
 
 | Part | Files |
 |-|-|
-| The rules | walls, foam, leaks, turn, goal |
+| The rules | walls, mesh, rewiring, foam, leaks, turn, goal |
+| Their lemmas | corners, flatness, proofs/* |
 | The puzzles | plan, puzzles, blowing, search |
 | The geometry | point, curve, layout, relax, faithful, sketch, shape, aiming |
 | What's shown | forecast, words, colors, sparks, ink, paint and paint_* |
