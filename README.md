@@ -73,7 +73,7 @@ page, and say nothing of where a curve or a label is drawn.
 
 ## What's only tested
 
-- That the page hands each event to the drawing. Every page test compares the shown foam with the
+- That the page hands each event to the drawing. The page tests compare the shown foam with the
   judged one, whenever no turn is being acted out.
 - That the curves can be pieced together after a pop, and that the picture which a pop or a new
   puzzle starts from is a true one.
