@@ -2,7 +2,7 @@ import random
 import ./plan { foam_of }
 import ./puzzles
 import ./samples { flower }
-import ./turn { play, possible_pops }
+import ./turn { Pop, play, possible_pops }
 
 // Runs some frames, and checks each one.
 fn run(edit sketch: Sketch, frames: Int) {
@@ -62,4 +62,20 @@ test "a move that would throw a film across another is refused, and smoothing th
   expect sketch.curves == before
   expect sketch.smooth(1)
   expect sketch.curves != before
+}
+
+test "Staircase goes on relaxing after two pops, at ten frames a second" {
+  var foam = foam_of(puzzles.all[9].plan)
+  var sketch = Sketch(foam)
+  for (kept, lost) in [('G', 'H'), ('B', 'F')] {
+    for _ in 0..20 { sketch.smooth(20) }
+    for event in play(edit foam, Pop { kept, lost }) {
+      sketch.follow(event)
+      for _ in 0..10 { sketch.smooth(20) }
+    }
+  }
+
+  for _ in 0..30 { sketch.smooth(20) }
+  expect areas(sketch.curves).all((bubble, area) => area.is_near(due_area(foam, bubble), 0.05))
+  expect sketch.is_at_rest()
 }
