@@ -79,3 +79,20 @@ test "Staircase goes on relaxing after two pops, at ten frames a second" {
   expect areas(sketch.curves).all((bubble, area) => area.is_near(due_area(foam, bubble), 0.05))
   expect sketch.is_at_rest()
 }
+
+// A long move is the likeliest to be refused, and the scene's longest frame has twenty steps.
+test "whichever two pops a puzzle begins with, a refused frame is followed by one that moves" {
+  set_time_limit(300s)
+  var start = Sketch(foam_of(puzzles.all[each(0..puzzles.all.size)].plan))
+  for _ in 0..15 { start.smooth(20) }
+  for first in possible_pops(start.foam) {
+    var sketch = copy start, foam = copy start.foam
+    for event in play(edit foam, first) { sketch.follow(event) }
+    for _ in 0..15 { sketch.smooth(20) }
+    for second in possible_pops(foam) {
+      var popped = copy sketch
+      popped.follow(:popped(second))
+      expect popped.smooth(20) or popped.smooth(20)
+    }
+  }
+}
