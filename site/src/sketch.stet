@@ -38,9 +38,25 @@ pub fn Sketch.new(take foam: Foam) -> Sketch {
   Sketch { foam, curves, rooms }
 }
 
-// Lets the curves relax for some steps. If that would make a false picture, they stop where they
-// were instead, and it returns false.
+// Lets the curves relax for some steps. It returns false if they couldn't move at all without
+// making a false picture.
 pub fn Sketch.smooth(edit self, steps: Int) -> ignorable Bool {
+  claim identical(@foam, old @foam)
+  claim if result { is_faithful(@curves, @foam.walls) } else { identical(@curves, old @curves) }
+
+  if @try_move(steps) { return true }
+
+  // A long move can overshoot even from rest, so the other steps are taken one at a time.
+  var has_moved = false
+  for _ in 1..steps {
+    if @try_move(1) { has_moved = true }
+  }
+
+  has_moved
+}
+
+// Takes all of these steps, or none if they would end in a false picture.
+fn Sketch.try_move(edit self, steps: Int) -> Bool {
   claim identical(@foam, old @foam)
   claim if result { is_faithful(@curves, @foam.walls) } else { identical(@curves, old @curves) }
 
