@@ -96,3 +96,20 @@ test "whichever two pops a puzzle begins with, a refused frame is followed by on
     }
   }
 }
+
+test "a lopsided foam doesn't turn in its frame for ever" {
+  var foam = foam_of(puzzles.all[11].plan)
+  var sketch = Sketch(foam)
+  for (kept, lost) in [('G', 'K'), ('G', 'J'), ('A', 'D'), ('E', 'F')] {
+    run(edit sketch, 100)
+    for event in play(edit foam, Pop { kept, lost }) { sketch.follow(event) }
+  }
+
+  run(edit sketch, 3000)
+  expect sketch.is_at_rest()
+
+  // The next pop sets it moving again.
+  sketch.follow(:popped(possible_pops(foam)[0]))
+  run(edit sketch, 1)
+  expect not sketch.is_at_rest()
+}
