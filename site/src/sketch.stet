@@ -21,11 +21,16 @@ const easing = 0.025
 // A bead that moves less than this in a step looks still.
 const resting_speed = 0.00004
 
+// Most foams settle in a twentieth of this many steps. In a few, the pushes between the walls leave
+// a slight twist, which would turn them in the frame for ever.
+const most_settling_steps = 4000
+
 pub type Sketch {
   pub readonly foam: Foam,
   pub readonly curves: List<Curve>,
   rooms: Map<Name, F64>,
   is_stalled: Bool = false,
+  steps_since_event: Int = 0,
 }
   // Each wall has its curve, and there are no others.
   claim @curves.map(curve => curve.wall) == @foam.walls
@@ -43,7 +48,9 @@ pub fn Sketch.new(take foam: Foam) -> Sketch {
 pub fn Sketch.smooth(edit self, steps: Int) -> ignorable Bool {
   claim identical(@foam, old @foam)
   claim if result { is_faithful(@curves, @foam.walls) } else { identical(@curves, old @curves) }
+  claim @steps_since_event == old @steps_since_event + steps
 
+  @steps_since_event += steps
   if @try_move(steps) { return true }
 
   // A long move can overshoot even from rest, so the other steps are taken one at a time.
@@ -79,6 +86,9 @@ fn Sketch.try_move(edit self, steps: Int) -> Bool {
 }
 
 pub fn Sketch.is_at_rest(self) -> Bool {
+  // Whatever the physics does, a drawing that's left alone doesn't keep the page busy for ever.
+  claim if @steps_since_event >= most_settling_steps { result }
+
   @rooms.all((bubble, room) => room.is_near(due_area(@foam, bubble), 0.001))
     and @curves.all(curve => curve.beads.all(bead => bead.velocity.length() < resting_speed))
 }
@@ -102,7 +112,9 @@ fn due_area(foam: Foam, bubble: Name) -> F64 {
 // Catches up with one event of a turn that began from this sketch's foam. No bead moves.
 pub fn Sketch.follow(edit self, event: Event) {
   claim identical(some(@foam), after(old @foam, event))
+  claim @steps_since_event == 0
 
+  @steps_since_event = 0
   next = after(@foam, event) else panic("the event is from another foam")
   match event {
     :popped(pop) => @join(pop.kept, pop.lost, next)
