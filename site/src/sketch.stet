@@ -89,6 +89,7 @@ pub fn Sketch.is_at_rest(self) -> Bool {
   // Whatever the physics does, a drawing that's left alone doesn't keep the page busy for ever.
   claim if @steps_since_event >= most_settling_steps { result }
 
+  if @steps_since_event >= most_settling_steps { return true }
   @rooms.all((bubble, room) => room.is_near(due_area(@foam, bubble), 0.001))
     and @curves.all(curve => curve.beads.all(bead => bead.velocity.length() < resting_speed))
 }
