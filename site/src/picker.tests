@@ -65,3 +65,21 @@ test "a fresh foam has an address that gives the same foam again" {
   tab.visit(link)
   expect bubbles(tab) == blown
 }
+
+test "on a first visit, Back returns to the puzzle that was just solved" {
+  set_time_limit(120s)
+  tab = open_game()
+  pop(tab, "BC")
+  tab.click("Next")
+  tab.back()
+  expect title(tab) == "First Pop"
+}
+
+test "on a first visit, choosing the puzzle that's being played keeps its game" {
+  set_time_limit(120s)
+  tab = open_game()
+  pop(tab, "AB")
+  tab.click("Puzzle 1 of 15")
+  tab.click(css("a[aria-current]"))
+  expect tally(tab)[0] == "Pops 1"
+}
