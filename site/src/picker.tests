@@ -83,3 +83,36 @@ test "on a first visit, choosing the puzzle that's being played keeps its game" 
   tab.click(css("a[aria-current]"))
   expect tally(tab)[0] == "Pops 1"
 }
+
+type Errand = solve | choose_first | choose_second | go_back
+
+fn run_errand(tab: BrowserTab, errand: Errand) {
+  match errand {
+    :solve => if tally(tab)[0] == "Pops 0" {
+      begin_pop(tab, if title(tab) == "First Pop" { "BC" } else { "AE" })
+    }
+    :choose_first | :choose_second => {
+      tab.click(css(".browse"))
+      tab.click(
+        css("a", showing: if errand == :choose_first { "First Pop" } else { "Last Breath" })
+      )
+    }
+    :go_back => if tab.address() != "/" { tab.back() }
+  }
+}
+
+test "in one visit an address keeps its puzzle, and a game lasts until the puzzle changes" {
+  set_time_limit(300s)
+  tab = open_game()
+  var titles = Map<Text, Text>()
+  titles["/"] = "First Pop"
+  titles["/?puzzle=1"] = "First Pop"
+  titles["/?puzzle=2"] = "Last Breath"
+  for errand in [each(Errand.all), each(Errand.all), :go_back, :go_back] {
+    (old_title, old_pops) = (title(tab), tally(tab)[0])
+    run_errand(tab, errand)
+    expect titles.get(tab.address()) == title(tab)
+    if errand == :solve { continue }
+    expect tally(tab)[0] == if title(tab) == old_title { old_pops } else { "Pops 0" }
+  }
+}
