@@ -11,7 +11,10 @@ import ./turn { Event, Pop, can_pop, play }
 
 pub type Phase = choosing | trading | won | lost
 
-pub var source = Source.listed(1)
+// What an address that names no puzzle stands for. It's fixed for the visit, so that Back works.
+var landing = progress.first_unsolved()
+
+pub live source: Source = address.requested else :listed(@landing)
 pub var puzzle = puzzles.all[0]
 pub var pops = 0
 pub var last_turn = List<Event>()
@@ -42,9 +45,8 @@ pub live is_ready = @phase is :choosing | :lost
 tested claim if not scene.act_out.running { scene.drawing.foam == @foam }
 
 task follow_address {
-  restart on address.requested
+  restart on @source
 
-  @source = address.requested else :listed(progress.first_unsolved())
   @puzzle = @source.puzzle()
   start_over()
 }
