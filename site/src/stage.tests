@@ -49,3 +49,15 @@ test "a finger pops a film only by tapping it twice running" {
   tap_at(tab, middle_of_film(drawing, 'D', 'E'))
   expect bubbles(tab).has("D: 12 puffs, 4 sides, on the wire")
 }
+
+test "a click pops the film that's foretold, though the films have moved under a still mouse" {
+  set_time_limit(120s)
+  tab = open_game("/?puzzle=2")
+  point_at(tab, Point { x: 0.15, y: 0.2 })
+  expect message(tab).starts_with("A and G would join")
+  wait(2s)
+  lost = message(tab)[6..7]
+  tab.pointer_down()
+  tab.pointer_up()
+  expect bubbles(tab).size == 6 and not bubbles(tab).any(line => line.starts_with(lost))
+}
