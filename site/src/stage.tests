@@ -61,3 +61,19 @@ test "a click pops the film that's foretold, though the films have moved under a
   tab.pointer_up()
   expect bubbles(tab).size == 6 and not bubbles(tab).any(line => line.starts_with(lost))
 }
+
+test "wherever the mouse waits while the foam settles, a click does just what's foretold" {
+  set_time_limit(300s)
+  tab = open_game("/?puzzle=4")
+  point_at(tab, Point { x: each(-0.5, -0.25, 0.2, 0.55), y: each(-0.45, 0.15) })
+  wait(1500ms)
+  foretold = message(tab)
+  tab.pointer_down()
+  tab.pointer_up()
+
+  (pair, outcome) = foretold.cut_text(" would join, with ")
+  expect bubbles(tab).size == if outcome is none { 8 } else { 7 }
+  (size, _) = (outcome else return).cut('.')
+  expect bubbles(tab).any(line => line.starts_with("{pair[..1]}: {size.replace(" and", ",")}"))
+  expect not bubbles(tab).any(line => line.starts_with(pair[6..]))
+}
