@@ -3,6 +3,7 @@ import extra/undo
 import ./address { Source }
 import ./hints
 import ./plan { foam_of }
+import ./point { Point }
 import ./progress
 import ./puzzles
 import ./scene
@@ -10,6 +11,7 @@ import ./sketch { Sketch }
 import ./turn { Event, Pop, can_pop, play }
 
 pub type Phase = choosing | trading | won | lost
+pub type Aimer = mouse(at: Point) | finger | keys
 
 // What an address that names no puzzle stands for. It's fixed for the visit, so that Back works.
 var landing = progress.first_unsolved()
@@ -19,8 +21,9 @@ pub var puzzle = puzzles.all[0]
 pub var pops = 0
 pub var last_turn = List<Event>()
 
-// The pop that the player is pointing at, but hasn't made.
+// The pop that the player is pointing at, but hasn't made, and what they're pointing with.
 pub var aim: Pop? = none
+pub var aimer: Aimer? = none
 
 // The foam at the end of the latest turn, which the scene may still be catching up with.
 pub var foam = foam_of(puzzles.all[0].plan)
@@ -51,8 +54,15 @@ task follow_address {
   start_over()
 }
 
-pub fn aim_at(choice: Pop?) {
-  @aim = if @is_ready { choice } else { none }
+pub fn aim_at(choice: Pop?, means: Aimer) {
+  if not @is_ready { return }
+  @aim = choice
+  @aimer = means
+}
+
+pub fn drop_aim() {
+  @aim = none
+  @aimer = none
 }
 
 pub fn pop(choice: Pop) {
@@ -60,7 +70,7 @@ pub fn pop(choice: Pop) {
 
   @history.record(scene.drawing)
   @pops += 1
-  @aim = none
+  drop_aim()
   hints.forget()
 
   @last_turn = play(edit @foam, choice)
@@ -70,7 +80,7 @@ pub fn pop(choice: Pop) {
 }
 
 pub fn ask_for_hint() {
-  @aim = none
+  drop_aim()
   if @phase == :choosing { hints.think(@foam, @puzzle, @pops) }
 }
 
@@ -88,7 +98,7 @@ fn resume(take drawing: Sketch, pops_so_far: Int) {
   @foam = drawing.foam
   @pops = pops_so_far
   @last_turn = []
-  @aim = none
+  drop_aim()
   hints.forget()
   scene.show(drawing)
 }

@@ -30,7 +30,7 @@ pub fn press(event: KeyEvent) {
     :up => move_aim(Point { y: -1.0 })
     :down => move_aim(Point { y: 1.0 })
     :next_film => aim_at(pop_after(scene.drawing, game.aim))
-    :drop_aim => game.aim_at(none)
+    :drop_aim => game.drop_aim()
     :undo => game.take_back()
     :start_over => game.start_over()
     :hint => game.ask_for_hint()
@@ -41,6 +41,6 @@ fn move_aim(heading: Point) { aim_at(pop_beyond(scene.drawing, game.aim, heading
 
 // The focus goes to the films, so that Enter pops one and doesn't press some button.
 fn aim_at(choice: Pop?) {
-  game.aim_at(choice)
+  game.aim_at(choice, :keys)
   Window.focus("films")
 }

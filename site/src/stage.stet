@@ -20,10 +20,10 @@ pub view Stage() {
     role="presentation"
     on.mount={await animate(element)}
     class.aiming={game.aim is some(pop) and can_pop(@foam, pop)}
-    on.pointermove={if not event.touch { game.aim_at(pop_under(event)) }}
-    on.pointerleave={if not event.touch { game.aim_at(none) }}
+    on.pointermove={if not event.touch { hover(place_of(event)) }}
+    on.pointerleave={if not event.touch { game.drop_aim() }}
     on.pointerdown={@is_finger = event.touch}
-    on.click={choose(pop_under(event), @is_finger)}
+    on.click={choose(place_of(event), @is_finger)}
   ></canvas>
 
   // These give a screen reader what the canvas shows.
@@ -47,10 +47,13 @@ pub view Stage() {
   </div>
 }
 
+fn hover(at: Point) { game.aim_at(pop_near(scene.drawing, at), :mouse(at)) }
+
 // A finger can't hover, so its first tap on a film only aims.
-fn choose(choice: Pop?, is_finger: Bool) {
+fn choose(at: Point, is_finger: Bool) {
+  choice = pop_near(scene.drawing, at)
   is_sure = not is_finger or choice == game.aim
-  game.aim_at(choice)
+  game.aim_at(choice, if is_finger { :finger } else { :mouse(at) })
   if is_sure and choice is some(pop) { game.pop(pop) }
 }
 
@@ -60,9 +63,8 @@ fn pop_aim(event: KeyEvent) {
   if game.aim is some(pop) { game.pop(pop) }
 }
 
-fn pop_under(event: PointerEvent) -> Pop? {
-  at = Point { x: event.x / event.width - 0.5, y: event.y / event.height - 0.5 } * (2.0 * reach)
-  pop_near(scene.drawing, at)
+fn place_of(event: PointerEvent) -> Point {
+  Point { x: event.x / event.width - 0.5, y: event.y / event.height - 0.5 } * (2.0 * reach)
 }
 
 fn animate(canvas: HTMLCanvasElement) {
@@ -72,8 +74,14 @@ fn animate(canvas: HTMLCanvasElement) {
     now = await Window.next_frame()
     is_stale = sharpen(canvas) or scene.is_moving or @marks != last_marks
 
-    // A hidden tab gets no frames, so a long gap counts as a short one.
-    if scene.is_moving { scene.advance(min(now - last_frame, 100.0) / 1000.0) }
+    if scene.is_moving {
+      // A hidden tab gets no frames, so a long gap counts as a short one.
+      scene.advance(min(now - last_frame, 100.0) / 1000.0)
+
+      // Another film may have drifted under the mouse.
+      if game.aimer is some(:mouse(at)) { hover(at) }
+    }
+
     if is_stale { paint(pen, scene.drawing, @marks, scene.flying, scene.clock) }
 
     last_marks = @marks
