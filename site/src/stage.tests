@@ -77,3 +77,11 @@ test "wherever the mouse waits while the foam settles, a click does just what's 
   expect bubbles(tab).any(line => line.starts_with("{pair[..1]}: {size.replace(" and", ",")}"))
   expect not bubbles(tab).any(line => line.starts_with(pair[6..]))
 }
+
+test "a finger is told to tap again, on a touch screen that has a mouse too" {
+  set_time_limit(120s)
+  tab = open_game()
+  wait(2s)
+  tap_at(tab, middle_of_film(settled(1), 'A', 'B'))
+  expect message(tab) == "A and B would join, with 15 puffs and 5 sides. Tap again to pop."
+}
