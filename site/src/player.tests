@@ -8,8 +8,9 @@ import ./sketch { Sketch }
 import ./walls { Name }
 
 // Frames are slow to paint without a GPU, so the tests ask for few, in a small window.
-pub fn open_game(address: Str = "/") -> BrowserTab {
+pub fn open_game(address: Str = "/", is_phone: Bool = false) -> BrowserTab {
   tab = open_blank_tab()
+  if is_phone { tab.add_touch_screen() }
   tab.set_frame_rate(10)
   tab.resize(840, 560)
   tab.visit(address)

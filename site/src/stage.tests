@@ -85,3 +85,23 @@ test "a finger is told to tap again, on a touch screen that has a mouse too" {
   tap_at(tab, middle_of_film(settled(1), 'A', 'B'))
   expect message(tab) == "A and B would join, with 15 puffs and 5 sides. Tap again to pop."
 }
+
+type Means = mouse | finger | keys
+
+test "on any device, it's just the player who last aimed with a finger who is told to tap again" {
+  set_time_limit(300s)
+  tab = open_game(is_phone: each(false, true))
+  wait(2s)
+  drawing = settled(1)
+  for i, means in [Means.keys, :finger, :mouse, :finger, :keys, :mouse] {
+    film = middle_of_film(drawing, 'A', Char("BCDEFB"[i]))
+    match means {
+      :mouse => point_at(tab, film)
+      :finger => tap_at(tab, film)
+      :keys => tab.press("n")
+    }
+
+    expect message(tab).contains("would join")
+    expect message(tab).ends_with("Tap again to pop.") == (means == :finger)
+  }
+}
