@@ -5,7 +5,3 @@ strong { color: var(--gold) }
 .lost { color: #ffb3a1 }
 .won { --star-size: 1.6rem }
 .won strong { display: block }
-
-@media (hover: hover) {
-  .for-fingers { display: none }
-}

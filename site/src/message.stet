@@ -37,7 +37,9 @@ view Prospect() {
 
   <p>
     {@outlook.in_words()}
-    if @outlook.pop is not none { <strong class="for-fingers">" Tap again to pop."</strong> }
+    if @outlook.pop is not none and game.aimer is some(:finger) {
+      <strong>" Tap again to pop."</strong>
+    }
   </p>
 }
 
