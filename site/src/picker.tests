@@ -116,3 +116,11 @@ test "in one visit an address keeps its puzzle, and a game lasts until the puzzl
     expect tally(tab)[0] == if title(tab) == old_title { old_pops } else { "Pops 0" }
   }
 }
+
+test "a damaged score doesn't stop the page from opening" {
+  set_time_limit(120s)
+  tab = open_game()
+  tab.store(:local, "scores", `{"fewest_pops":{"First Pop":-9223372036854775808}}`)
+  tab.reload()
+  expect title(tab) == "Last Breath"
+}
