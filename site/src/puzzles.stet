@@ -132,4 +132,11 @@ pub const all: List<Puzzle> = [
   },
 ]
 
-pub fn Puzzle.stars_for(self, pops: Int) -> Int { (3 - (pops - @par)).clamp(1, 3) }
+pub fn Puzzle.stars_for(self, pops: Int) -> Int {
+  // Any number at all may come back from the browser's storage.
+  claim never panics
+  claim 1 <= result <= 3
+  claim (result == 3) == (pops <= @par) and (result == 1) == (pops > @par + 1)
+
+  (3 - (pops - @par)).clamp(1, 3)
+}
