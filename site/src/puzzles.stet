@@ -138,5 +138,5 @@ pub fn Puzzle.stars_for(self, pops: Int) -> Int {
   claim 1 <= result <= 3
   claim (result == 3) == (pops <= @par) and (result == 1) == (pops > @par + 1)
 
-  (3 - (pops - @par)).clamp(1, 3)
+  if pops <= @par { 3 } else if pops - 1 == @par { 2 } else { 1 }
 }
