@@ -38,6 +38,11 @@ pub fn Forecast.label_for(self, name: Name) -> Label {
       and result.gain == gain_of(@leaks, name)
   }
 
+  // `sides` only picks the color. The count that the player reads is in the caption.
+  claim if @pop?.lost != name and @foam.air_in(name) + gain_of(@leaks, name) != 0 {
+    result.caption == words.sides(@foam.sides_of(name))
+  }
+
   if @pop is some(pop) and name == pop.lost {
     return Label { ..@own_label(pop.kept), name, air: none, gain: 0, caption: "joins {pop.kept}" }
   }

@@ -25,6 +25,12 @@ pub fn pop_of(wall: Wall) -> Pop? {
 pub fn can_pop(foam: Foam, pop: Pop) -> Bool { foam.can_join(pop.kept, pop.lost) }
 
 pub fn possible_pops(foam: Foam) -> List<Pop> {
+  // The search tries just these, so one that was left out could make a par or a hint wrong.
+  claim every pop in result { pop.kept < pop.lost and foam.can_join(pop.kept, pop.lost) }
+  claim every wall in foam.walls {
+    if pop_of(wall) is some(pop) and foam.can_join(pop.kept, pop.lost) { result.has(pop) }
+  }
+
   foam.walls.filter_map(pop_of).filter(pop => can_pop(foam, pop))
 }
 
