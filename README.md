@@ -16,6 +16,17 @@ restarts, and H gives a hint.
 
 It's written in Stet, whose pages are experimental. It has been tried only in Chromium.
 
+## Questions for the owner
+
+- **Must the last bubble be drawn in the middle?** Today it only has to be clear of the wire. In
+  about a quarter of such positions it doesn't cover the center, as after D–F and G–H in Avalanche.
+  The drawing could ease it there after a win. Judging by place would let the physics decide games.
+- **Should a game in progress be kept?** A reload, Restart or another puzzle drops it, beyond Undo,
+  and a fresh foam's score isn't saved. A game is twelve pops at most, so its pops could be stored.
+- **Should a preview show the whole turn?** It shows the join and the first round, and doesn't say
+  that more may follow. For G–H in Avalanche it says "D would vanish", and four bubbles do. Showing
+  them all would be plainer, but would give such puzzles away.
+
 ## The rules
 
 SPEC.md leaves the details open, and they were decided as follows.
@@ -34,6 +45,8 @@ SPEC.md leaves the details open, and they were decided as follows.
 - Ties go to the earlier letter.
 - The goal is judged when the turn is over. Par is the fewest pops possible, and earns three stars.
   One more pop earns two, and any more earn one. Hints are free, and look three pops ahead.
+- An address that names no puzzle stands for the first that was unsolved when the page was loaded.
+  Choosing the puzzle that's being played keeps its game.
 
 ## What's proved
 
@@ -56,8 +69,12 @@ SPEC.md leaves the details open, and they were decided as follows.
   them in order, ends up with the very foam that the goal is judged on, and one curve for each wall.
 - No bubble leaves the wire, so a game that's called lost can't be won by more pops.
 - A preview has the turn's own join and first round. A bubble's label is given that bubble's air,
-  sides and gain.
+  sides and gain, and any side count in its caption is its own.
+- The list of possible pops has every film that may be popped, and no other.
+- Each score earns the stars that the rules say.
 - Smoothing the drawing leaves the foam's walls and air as they were.
+- A drawing counts as at rest after 4,000 steps with no event, at the latest. That's twenty seconds,
+  and a few lopsided foams turn slowly until then.
 
 Apart from the turn itself, the proofs are about calls that don't panic. They stop short of the
 page, and say nothing of where a curve or a label is drawn.
@@ -68,6 +85,7 @@ page, and say nothing of where a curve or a label is drawn.
   It's refused if walls would cross, come apart or touch where there's no junction, or a bubble
   would turn inside out. It's proved that no smoothing gets past that check. The check itself is
   only tested, by examples and against an exact model on a grid, which leaves out rounding.
+  Nothing proves that a move is ever accepted.
 - A new foam's walls are checked once, and it panics if they don't fit together. It's proved that
   no bad foam passes. That the listed and fresh puzzles do pass is only tested.
 
@@ -78,8 +96,9 @@ page, and say nothing of where a curve or a label is drawn.
 - That the curves can be pieced together after a pop, and that the picture which a pop or a new
   puzzle starts from is a true one.
 - Goals, hints and pars. Each listed puzzle and forty fresh ones are solved by search.
-- That the curves come to rest, with room for each bubble and the wire still round, and that a
-  bubble's label is centered inside it.
+- That the curves settle, with room for each bubble and the wire still round, and that a bubble's
+  label is centered inside it. That they go on moving after a refusal is tried for every first and
+  second pop of the listed puzzles, at the slowest frame rate.
 - That the figures painted in a bubble are its own. Tests read what's written on the canvas and
   where, in a preview, after a turn and after Undo. They see that it leaves ink, but don't read the
   letters from the pixels.
