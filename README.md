@@ -16,23 +16,12 @@ restarts, and H gives a hint.
 
 It's written in Stet, whose pages are experimental. It has been tried only in Chromium.
 
-## Questions for the owner
-
-- **Must the last bubble be drawn in the middle?** Today it only has to be clear of the wire. In
-  about a quarter of such positions it doesn't cover the center, as after D–F and G–H in Avalanche.
-  The drawing could ease it there after a win. Judging by place would let the physics decide games.
-- **Should a game in progress be kept?** A reload, Restart or another puzzle drops it, beyond Undo,
-  and a fresh foam's score isn't saved. A game is twelve pops at most, so its pops could be stored.
-- **Should a preview show the whole turn?** It shows the join and the first round, and doesn't say
-  that more may follow. For G–H in Avalanche it says "D would vanish", and four bubbles do. Showing
-  them all would be plainer, but would give such puzzles away.
-
 ## The rules
 
 SPEC.md leaves the details open, and they were decided as follows.
 
 - A bubble's **sides** are its films and its stretches of wire. It **floats** if it has no stretch
-  of wire, wherever it's drawn.
+  of wire. The last one needn't cover the center, and where a bubble is drawn never decides a game.
 - A **pop** joins two bubbles under the earlier letter, and a bubble at either end of the film loses
   a side. Two bubbles that share several films can't be joined, since that would cut others adrift.
 - After a pop there's one **round** of trade, in which each film passes one puff from the bubble
@@ -47,6 +36,12 @@ SPEC.md leaves the details open, and they were decided as follows.
   One more pop earns two, and any more earn one. Hints are free, and look three pops ahead.
 - An address that names no puzzle stands for the first that was unsolved when the page was loaded.
   Choosing the puzzle that's being played keeps its game.
+- A game in progress isn't kept after a reload, Restart or another puzzle, and a fresh foam keeps no
+  score.
+- A **preview** shows the join and the first round, and names the bubbles which that round would
+  empty. If any puff would leak later, it adds that the rest would trade again, and counts any more
+  that would vanish by the end of the turn. It says no more, since that would give the puzzle away.
+  Aiming never changes the foam, the count of pops or a score.
 
 ## What's proved
 
