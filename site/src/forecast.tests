@@ -1,5 +1,7 @@
 import ./plan { foam_of }
+import ./puzzles
 import ./samples { flower, trefoil }
+import ./turn { play }
 
 fn read_out(forecast: Forecast, names: Str) -> List<Text> {
   names.bytes.map(letter => {
@@ -26,4 +28,44 @@ test "a film that can't be popped foretells no change" {
   lens.join('B', 'C')
   forecast = Forecast(lens, Pop { kept: 'B', lost: 'D' })
   expect read_out(forecast, "ABD") == ["A 5 0 2 sides", "B 13 0 4 sides", "D 8 0 4 sides"]
+}
+
+fn start_of(number: Int) -> Foam { foam_of(puzzles.all[number - 1].plan) }
+
+fn preview(foam: Foam, kept: Name, lost: Name) -> Text {
+  Forecast(foam, Pop { kept, lost }).in_words()
+}
+
+test "a preview counts the bubbles that later rounds would empty, and labels only the first's" {
+  var foam = start_of(6)
+  pop = Pop { kept: 'G', lost: 'H' }
+  forecast = Forecast(foam, pop)
+  expect forecast.in_words()
+    == "G and H would join, with 13 puffs and 6 sides. D would vanish. "
+      + "Then the rest would trade again, and 3 more would vanish."
+  expect foam.bubbles().filter(name => forecast.label_for(name).caption == "vanishes") == ['D']
+
+  _ = play(edit foam, pop)
+  expect puzzles.all[5].goal.is_met_by(foam)
+  expect foam.bubbles().map(name => "{name}{foam.air_in(name)}") == ["A13", "E1", "G27", "I2", "J8"]
+}
+
+test "the count leaves out all the bubbles that are named" {
+  var foam = start_of(3)
+  _ = play(edit foam, Pop { kept: 'B', lost: 'C' })
+  expect preview(foam, 'B', 'D')
+    == "B and D would join, with 25 puffs and 6 sides. "
+      + "A and H would vanish. Then the rest would trade again, and 1 more would vanish."
+}
+
+test "a preview tells of a later round that would empty nothing" {
+  expect preview(start_of(2), 'A', 'C')
+    == "A and C would join, with 13 puffs and 6 sides. "
+      + "B would vanish. Then the rest would trade again."
+}
+
+test "a preview adds nothing if no puff would leak after the first round" {
+  expect preview(start_of(2), 'A', 'E')
+    == "A and E would join, with 11 puffs and 5 sides. B would vanish."
+  expect preview(start_of(1), 'A', 'B') == "A and B would join, with 15 puffs and 5 sides."
 }
