@@ -1,7 +1,9 @@
+import random
+import ./model { Model }
 import ./plan { foam_of }
 import ./puzzles
-import ./samples { flower, trefoil }
-import ./turn { play }
+import ./samples { flower, honeycomb, trefoil }
+import ./turn { play, possible_pops }
 
 fn read_out(forecast: Forecast, names: Str) -> List<Text> {
   names.bytes.map(letter => {
@@ -68,4 +70,27 @@ test "a preview adds nothing if no puff would leak after the first round" {
   expect preview(start_of(2), 'A', 'E')
     == "A and E would join, with 11 puffs and 5 sides. B would vanish."
   expect preview(start_of(1), 'A', 'B') == "A and B would join, with 15 puffs and 5 sides."
+}
+
+test "every preview in a game tells as much of a chain as the model then has" (seed: u32) {
+  var rng = random.new(seed), cells = plan.read(honeycomb)
+  most = 1 + rng.below(16)
+  for edit cell in cells { cell.air = 1 + rng.below(most) }
+  var foam = plan.build(cells), expected = Model(cells)
+
+  while rng.choice(possible_pops(foam)) is some(pop) {
+    said = preview(foam, pop.kept, pop.lost)
+    (first_part, chain) = said.cut_text(" Then the rest would trade again")
+    named = (first_part.cut('.').1 else "").bytes.filter(it => it is 'A'..='Z').map(it => Char(it))
+
+    rounds = expected.pop(pop.kept, pop.lost)
+    more = rounds[1..].sum(round => round.emptied.size)
+    expect named == rounds[0].emptied
+    expect (chain is not none) == rounds[1..].any(round => round.leaked > 0)
+    expect (chain else ".") == if more == 0 { "." } else { ", and {more} more would vanish." }
+
+    once_joined = foam.air.size - 1
+    _ = play(edit foam, pop)
+    expect named.size + more == once_joined - foam.air.size
+  }
 }

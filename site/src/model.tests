@@ -18,12 +18,16 @@ pub fn Model.ring(self, name: Name) -> List<Name> { @rings.get(name) else [] }
 
 pub fn Model.can_join(self, a: Name, b: Name) -> Bool { @ring(a).count(name => name == b) == 1 }
 
-pub fn Model.pop(edit self, a: Name, b: Name) {
+pub data Round { leaked: Int, emptied: List<Name> }
+
+pub fn Model.pop(edit self, a: Name, b: Name) -> ignorable List<Round> {
   @join(min(a, b), max(a, b))
+  var rounds = List<Round>()
   loop {
-    @trade()
+    leaked = @trade()
     emptied = @names().filter(name => @air.get(name) == 0)
-    if emptied.is_empty() { return }
+    rounds.push(Round { leaked, emptied })
+    if emptied.is_empty() { return rounds }
     for name in emptied {
       @join(@by_rank(@names().filter(other => @can_join(name, other)))[0], name)
     }
@@ -34,14 +38,18 @@ fn Model.by_rank(self, names: [Name]) -> List<Name> {
   names.sorted().sorted_by(name => -@ring(name).size)
 }
 
-fn Model.trade(edit self) {
+fn Model.trade(edit self) -> Int {
+  var leaked = 0
   for name, puffs in copy @air {
     takers = @by_rank(@ring(name).filter(other => @ring(other).size > @ring(name).size))
     for taker in takers[..min(puffs, takers.size)] {
       @air.get_or_insert(name, 0) -= 1
       @air.get_or_insert(taker, 0) += 1
+      leaked += 1
     }
   }
+
+  leaked
 }
 
 fn Model.join(edit self, kept: Name, lost: Name) {
