@@ -22,7 +22,9 @@ test "with a pop in view, they show the new sides and the first round's leaks" {
   expect read_out(forecast, "ABCDF")
     == ["A 15 4 5 sides", "B 0 0 joins A", "C 2 -2 vanishes", "D 6 0 4 sides", "F 6 -2 3 sides"]
   expect not forecast.label_for('A').is_floating
-  expect forecast.in_words() == "A and B would join, with 15 puffs and 5 sides. C would vanish."
+  expect forecast.in_words()
+    == "A and B would join, with 15 puffs and 5 sides. C would vanish. "
+      + "Then the rest would trade again."
 }
 
 test "a film that can't be popped foretells no change" {

@@ -2,6 +2,7 @@
 strong { color: var(--gold) }
 ol, ul { display: grid; grid-template-columns: minmax(0, 1fr); gap: 0.6rem }
 ol { margin-block: 0.9rem; padding-inline-start: 1.4rem }
+.preview { margin-block-end: 0.9rem }
 details ul, details p { margin-block: 0.5rem; color: var(--quiet) }
 
 .ladder {

@@ -33,6 +33,11 @@ pub view Help(on.close) {
         "The neighbor with the most sides takes each one's place, and then they all trade again."
       </li>
     </ol>
+    <p class="preview">
+      "Point at a film, or tap it once, for a " <strong>"preview"</strong> ". "
+      "Its figures and arrows are for the first round of trade only. "
+      "Its words tell you if more would follow."
+    </p>
     <details>
       <summary>"The fine print"</summary>
       <ul>

@@ -1,5 +1,7 @@
-import test_tabs { BrowserTab, css, wait }
-import ./player { bubbles, color_at, message, middle_of_film, open_game, point_at, settled, tap_at }
+import test_tabs { BrowserTab, css, role, wait }
+import ./player {
+  bubbles, color_at, message, middle_of_film, open_game, point_at, settled, tally, tap_at,
+}
 
 with test_tabs
 
@@ -104,4 +106,37 @@ test "on any device, it's just the player who last aimed with a finger who is to
     expect message(tab).contains("would join")
     expect message(tab).ends_with("Tap again to pop.") == (means == :finger)
   }
+}
+
+test "a chain is foretold in the same words by mouse, finger and keys, and aiming changes nothing" {
+  set_time_limit(120s)
+  tab = open_game("/?puzzle=6")
+  wait(2s)
+  film = middle_of_film(settled(6), 'G', 'H')
+  before = (bubbles(tab), tally(tab))
+  foretold = "G and H would join, with 13 puffs and 6 sides. D would vanish. "
+    + "Then the rest would trade again, and 3 more would vanish."
+
+  point_at(tab, film)
+  expect message(tab) == foretold
+  tab.hover(css("h1"))
+  tap_at(tab, film)
+  expect message(tab) == "{foretold} Tap again to pop."
+  for _ in 0..tab.count(css("#films button")) { tab.press("n") }
+  expect message(tab) == foretold
+
+  // This pop wins, so it would save a score.
+  expect (bubbles(tab), tally(tab)) == before and tab.stored_keys(:local).is_empty()
+  tab.press("enter")
+  wait(200ms)
+  expect tally(tab)[0] == "Pops 1" and tab.stored_keys(:local).size == 1
+}
+
+test "How to play says that a preview's figures are for the first round" {
+  tab = open_game()
+  tab.click("How to play")
+  expect tab.has_text(
+    role(:dialog),
+    "Its figures and arrows are for the first round of trade only.",
+  )
 }

@@ -2,7 +2,7 @@
 // once more whenever that makes some of them vanish.
 import ./flatness { has_an_heir }
 import ./foam { Foam, floats_no_more_than }
-import ./leaks { Leak, can_pass, next_leaks, pass_puffs, trade }
+import ./leaks { Leak, can_pass, gain_of, next_leaks, pass_puffs, trade }
 import ./mesh { has_a_wall }
 import ./walls { Name, Wall, films_between }
 
@@ -128,6 +128,61 @@ pub fn play(edit foam: Foam, pop: Pop) -> List<Event> {
       events.push(:vanished(bubble, heir))
     }
   }
+}
+
+// Plays a turn on a copy of the foam, and returns how that ends up and what happened.
+pub fn rehearse(start: Foam, pop: Pop) -> (Foam, List<Event>) {
+  require can_pop(start, pop)
+  claim every _, puffs in result.0.air { puffs > 0 }
+  claim if after(start, :popped(pop)) is some(joined) { follows_first_round(joined, result.1, result.0) }
+
+  var end = start
+  events = play(edit end, pop)
+  proof first_round_stands(start, pop, events)
+  (end, events)
+}
+
+// A puff leaks after the first round, which is a turn's second event.
+pub fn leaks_later(events: [Event]) -> Bool {
+  events.size > 2 and events[2..].any(is_leaky)
+}
+
+fn is_leaky(event: Event) -> Bool { event is :traded(round) and not round.is_empty() }
+
+// A bubble that the first round empties never gets air again. If nothing leaks later, every bubble
+// still has just what that round left it.
+pub spec fn follows_first_round(joined: Foam, events: [Event], now: Foam) -> Bool {
+  every bubble: Name {
+    left = joined.air_in(bubble) + gain_of(next_leaks(joined), bubble)
+    if left == 0 or not leaks_later(events) { now.air_in(bubble) == left }
+  }
+}
+
+proof fn first_round_stands(start: Foam, pop: Pop, events: [Event]) {
+  require is_by_the_rules(start, pop, events), events.size >= 2
+  claim if after(start, :popped(pop)) is some(joined) and replayed(start, events) is some(now) {
+    follows_first_round(joined, events, now)
+  }
+
+  (earlier, last) = (events[..events.size - 1], events[events.size - 1])
+  foam = replayed(start, earlier) else return
+  now = after(foam, last) else return
+  prove is_due(foam, earlier[earlier.size - 1], last)
+  if earlier.size == 1 { return }
+  first_round_stands(start, pop, earlier)
+  only_leaks_move_air(foam, earlier[earlier.size - 1], last, now)
+  prove leaks_later(events) == (leaks_later(earlier) or is_leaky(last))
+}
+
+proof fn only_leaks_move_air(foam: Foam, previous: Event, event: Event, now: Foam) {
+  require previous is not :popped(_)
+  require is_due(foam, previous, event), identical(some(now), after(foam, event))
+  claim every bubble: Name {
+    if foam.air_in(bubble) == 0 or not is_leaky(event) { now.air_in(bubble) == foam.air_in(bubble) }
+  }
+
+  :traded(round) = event else return
+  prove every leak in round { foam.air_in(leak.to) > 0 }
 }
 
 fn first_empty(foam: Foam) -> Name? {

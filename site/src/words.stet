@@ -36,6 +36,11 @@ pub fn about_pop(joined: Foam, pop: Pop, emptied: [Name]) -> Text {
   "{pop.kept} and {pop.lost} would join, with {size}.{vanishing}"
 }
 
+pub fn about_chain(more_vanishing: Int) -> Text {
+  if more_vanishing == 0 { return "Then the rest would trade again." }
+  "Then the rest would trade again, and {more_vanishing} more would vanish."
+}
+
 pub fn about_turn(events: [Event]) -> Text {
   var joined = "", leaked = 0, gone = List<Text>()
   for event in events {
