@@ -1,6 +1,6 @@
-import test_tabs { BrowserTab, wait }
+import test_tabs { wait }
 import ./ink { Lettering }
-import ./player { begin_pop, color_at, middle_of_film, open_game, point_at, settled }
+import ./player { begin_pop, color_at, middle_of_film, open_still_game, point_at, settled }
 import ./point { Point }
 import ./turn { play }
 import ./walls { Name }
@@ -34,14 +34,6 @@ fn read_bubbles(drawing: Sketch, steps: fn()) -> List<Text> {
   drawing.foam.bubbles().map(bubble => {
     written.filter(((_, at)) => is_inside(drawing, bubble, at)).map(((text, _)) => text).join(", ")
   })
-}
-
-fn open_still_game(number: Int) -> BrowserTab {
-  tab = open_game()
-  tab.set_reduced_motion(true)
-  tab.visit("/?puzzle={number}")
-  wait(500ms)
-  tab
 }
 
 test "each bubble is painted with its own sides, air and letter, after a turn and after Undo"

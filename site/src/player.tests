@@ -17,6 +17,15 @@ pub fn open_game(address: Str = "/", is_phone: Bool = false) -> BrowserTab {
   tab
 }
 
+// With less motion, the foam settles at once, and is painted just once after each change.
+pub fn open_still_game(number: Int, is_phone: Bool = false) -> BrowserTab {
+  tab = open_game(is_phone: is_phone)
+  tab.set_reduced_motion(true)
+  tab.visit("/?puzzle={number}")
+  wait(500ms)
+  tab
+}
+
 // Begins a turn from the keyboard. `pair` is two letters, such as "AB".
 pub fn begin_pop(tab: BrowserTab, pair: Str) {
   tab.press_in("Pop the film between {pair[..1]} and {pair[1..]}", "enter")
