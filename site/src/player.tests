@@ -5,6 +5,7 @@ import ./plan { foam_of }
 import ./point { Point }
 import ./puzzles
 import ./sketch { Sketch }
+import ./turn { Pop, play }
 import ./walls { Name }
 
 // Frames are slow to paint without a GPU, so the tests ask for few, in a small window.
@@ -46,6 +47,21 @@ pub fn tally(tab: BrowserTab) -> List<Text> { tab.texts(css(".tally div")) }
 pub fn settled(number: Int) -> Sketch {
   var drawing = Sketch(foam_of(puzzles.all[number - 1].plan))
   for _ in 0..100 { drawing.smooth(4) }
+  drawing
+}
+
+// The drawing that a still game shows after these pops, such as "AB DE".
+pub fn still_drawing(number: Int, pairs: Str) -> Sketch {
+  var foam = foam_of(puzzles.all[number - 1].plan), drawing = Sketch(foam)
+  for _ in 0..60 { drawing.smooth(5) }
+  for pair in pairs.words() {
+    for event in play(edit foam, Pop { kept: Char(pair[0]), lost: Char(pair[1]) }) {
+      if event is :traded([]) { continue }
+      drawing.follow(event)
+      for _ in 0..60 { drawing.smooth(5) }
+    }
+  }
+
   drawing
 }
 

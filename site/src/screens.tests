@@ -1,6 +1,9 @@
 // What's in view on screens of each size, with no scrolling.
-import test_tabs { BrowserTab, css, wait }
-import ./player { message, middle_of_film, open_still_game, settled, tally, tap_at }
+import test_tabs { BoundingBox, BrowserTab, css, wait }
+import ./player {
+  message, middle_of_film, open_still_game, pop, settled, still_drawing, tally, tap_at,
+}
+import ./puzzles
 
 with test_tabs
 
@@ -48,4 +51,51 @@ test "a phone held sideways shows the ring, a goal of two parts, the message and
   expect tab.count(css(".goal li")) == 2
   expect tab.texts(css(".buttons button")) == ["Undo", "Restart", "Hint"]
   expect cut_off(tab, width, height) == []
+}
+
+// Some upright phones, and sideways screens of all shapes from the smallest up.
+fn screens() -> List<(Int, Int)> {
+  var found: List<(Int, Int)> = [(360, 640), (375, 667), (412, 660), (600, 700)]
+  for width in [640, 667, 740, 844, 1000, 1280] {
+    for height in [360, 390, 440, 500, 580, 630, 720] {
+      if width > height { found.push((width, height)) }
+    }
+  }
+
+  found
+}
+
+test "on every screen, the longest previews are in view, and leave the ring where it was" {
+  set_time_limit(300s)
+
+  // No preview is longer in a listed puzzle's first four pops, for a goal of one part or of two.
+  (number, pairs, a, b) = each((10, "AB AG", 'A', 'C'), (15, "DJ AC FG", 'H', 'M'))
+  tab = open_still_game(number, is_phone: each(true, false))
+  for pair in pairs.words() { pop(tab, pair, lasting: 6s) }
+
+  var rings = List<BoundingBox>()
+  for (width, height) in screens() {
+    tab.resize(width, height)
+    rings.push(tab.bounding_box(css("canvas")))
+  }
+
+  tap_at(tab, middle_of_film(still_drawing(number, pairs), a, b))
+  expect message(tab).ends_with("1 more would vanish. Tap again to pop.")
+  for i, (width, height) in screens() {
+    tab.resize(width, height)
+    expect (width, height, cut_off(tab, width, height)) == (width, height, [])
+    expect (width, height, tab.bounding_box(css("canvas"))) == (width, height, rings[i])
+  }
+}
+
+test "each puzzle's ring, goal and tip are in view on the smallest phone, held either way" {
+  set_time_limit(300s)
+  tab = open_still_game(1, is_phone: true)
+  for number in 1..=puzzles.all.size {
+    tab.visit("/?puzzle={number}")
+    for (width, height) in [(360, 640), (640, 360)] {
+      tab.resize(width, height)
+      expect (number, width, cut_off(tab, width, height)) == (number, width, [])
+    }
+  }
 }
