@@ -42,6 +42,9 @@ SPEC.md leaves the details open, and they were decided as follows.
   empty. If any puff would leak later, it adds that the rest would trade again, and counts any more
   that would vanish by the end of the turn. It says no more, since that would give the puzzle away.
   Aiming never changes the foam, the count of pops or a score.
+- Sideways, from 640 by 360 up, the ring, the goal, the message and the three buttons are in view
+  with no scrolling. Upright at 360 by 640, the ring, the goal and the message are. No message moves
+  the foam or changes its size.
 
 ## What's proved
 

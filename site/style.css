@@ -18,6 +18,9 @@ p { margin: 0 }
 
 /* The foam is as large as the window allows, and everything else goes in a column beside it. */
 .game {
+  --edge: 1rem;
+  --column: 23rem;
+  --stage-size: max(18rem, 100dvh - 2 * var(--edge));
   display: grid;
   grid-template:
     "stage ." 1fr
@@ -25,11 +28,11 @@ p { margin: 0 }
     "stage brief"
     "stage controls"
     "stage ." 1fr
-    / minmax(0, max(20rem, 100dvh - 2rem)) 23rem;
+    / minmax(0, var(--stage-size)) var(--column);
   justify-content: center;
   column-gap: 2.5rem;
   min-height: 100dvh;
-  padding: 1rem 1.5rem;
+  padding: var(--edge) calc(1.5 * var(--edge));
   background:
     radial-gradient(60rem 44rem at 28% 40%, #1b2350, transparent),
     radial-gradient(40rem 30rem at 100% 100%, #26163d, transparent),
@@ -41,24 +44,47 @@ p { margin: 0 }
 .masthead button svg { width: 1.25rem; height: 1.25rem }
 .masthead h1 { flex: 1; font-size: 1.4rem; color: #f0b98a }
 
-.stage { grid-area: stage; position: relative; align-self: center; -webkit-tap-highlight-color: transparent }
+/* The window alone decides where the foam is, so it stays put however long the column grows. */
+.stage {
+  grid-area: stage;
+  position: sticky;
+  top: var(--edge);
+  display: flex;
+  align-items: center;
+  height: var(--stage-size);
+  -webkit-tap-highlight-color: transparent;
+}
+
 .stage canvas { display: block; width: 100%; aspect-ratio: 1; touch-action: manipulation }
 .stage canvas.aiming { cursor: pointer }
-.stage:has(:focus-visible) { border-radius: 50%; outline: 2px dotted var(--ring); outline-offset: -0.25rem }
+.stage:has(:focus-visible) canvas { border-radius: 50%; outline: 2px dotted var(--ring); outline-offset: -0.25rem }
 
 dialog { max-width: calc(100vw - 1.5rem); border: 1px solid var(--glass-edge); background: #131836 }
 dialog header { display: flex; align-items: center; gap: 1rem }
 dialog h2 { flex: 1; font-size: 1.9rem }
 
-/* On a phone, the foam goes between the goal and the buttons. */
-@media (max-width: 40rem), (orientation: portrait) {
+/* In a small window, the margins and the column give up room to the foam. */
+@media (max-width: 56rem), (max-height: 28rem) {
+  .game { --edge: 0.25rem; --column: clamp(18.5rem, 44vw, 23rem); column-gap: 1vw }
+}
+
+/* Upright, the foam goes between the goal and the buttons, and leaves room for the longest message. */
+@media (max-width: 35rem), (orientation: portrait) {
   .game {
     grid-template: "masthead" "brief" "stage" "controls" 1fr / minmax(0, max(26rem, 100dvh - 26rem));
-    padding: 0.5rem 0.75rem;
+    padding: 0.25rem 0.75rem;
+  }
+
+  .stage {
+    position: relative;
+    top: 0;
+    justify-self: center;
+    width: min(100%, max(18rem, 100dvh - 19rem));
+    height: auto;
   }
 }
 
-/* In a low window the column beside the foam scrolls, and the foam stays in view. */
-@media (min-width: 40.01rem) and (max-height: 36rem) {
-  .stage { position: sticky; top: 1rem; align-self: start }
+@media (max-height: 28rem) {
+  .masthead h1 { font-size: 1.1rem }
+  .masthead button { height: 2.25rem; min-height: 0 }
 }

@@ -1,5 +1,13 @@
-/* Its height is reserved, so that the buttons stay put as the words change. */
-.message { display: flex; align-items: center; gap: 1rem; min-height: 4.5rem; line-height: 1.45 }
+/* Four lines are reserved, so that the buttons stay put as the words change. */
+.message {
+  display: flex;
+  align-items: center;
+  gap: 1rem;
+  min-height: calc(4 * 1.45em);
+  font-size: var(--message-size, 1em);
+  line-height: 1.45;
+}
+
 strong { color: var(--gold) }
 
 .lost { color: #ffb3a1 }

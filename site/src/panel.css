@@ -33,13 +33,27 @@ button:not(.primary):hover:enabled { background: var(--glass-edge) }
 .tally dt { color: var(--quiet); font-size: 0.8rem }
 .tally dd { margin: 0; font-size: 1.5rem; font-variant-numeric: tabular-nums }
 
-@media (max-width: 40rem), (orientation: portrait), (max-height: 36rem) {
-  .brief { gap: 0.5rem; margin-block: 0.25rem }
+@media (max-width: 56rem), (orientation: portrait), (max-height: 39rem) {
+  .brief { gap: 0.25rem; margin-block: 0 0.25rem }
   .brief header { display: flex; flex-direction: row-reverse; align-items: center }
   .brief h2 { flex: 1; font-size: 1.6rem }
-  .goal { --emblem-size: 2.5rem; gap: 0.75rem; min-height: 0; padding: 0.5rem 0.75rem }
+  .goal { --emblem-size: 2.5rem; gap: 0.75rem; min-height: 0; padding: 0.35rem 0.75rem }
   .goal ul { gap: 0.3rem; font-size: 0.85rem }
-  .controls { gap: 0.5rem }
+  .goal li { gap: 0 }
+  .controls { --message-size: 0.875rem; gap: 0.5rem }
   .tally div { display: flex; align-items: baseline; justify-content: center; gap: 0.4rem }
   .tally dd { font-size: 1.1rem }
+}
+
+/* A phone that's held sideways has just the height for the whole column. */
+@media (max-height: 28rem) {
+  .brief h2 { font-size: 1.25rem }
+  .goal { --emblem-size: 2rem; gap: 0.5rem; padding: 0.25rem 0.5rem }
+  .goal ul { gap: 0.2rem; font-size: 0.8rem }
+  .goal small { font-size: 0.75rem }
+  .controls { --message-size: 0.8125rem; gap: 0.25rem }
+  .browse, .buttons > * { min-height: 2.25rem; padding: 0 0.6rem; font-size: 0.85rem }
+  .buttons > * { min-height: 2.5rem }
+  .tally { margin: 0 }
+  .tally div { flex: auto }
 }
