@@ -1,0 +1,72 @@
+// Whether the labels can be read. The page paints all but its text, and the tests then look at the
+// pixels that each piece of text would have covered.
+import test_tabs { BrowserTab, css, wait }
+import ./ink { Lettering, Pen }
+import ./paint { reach }
+import ./player { middle_of_film, open_still_game, pop, settled, tap_at }
+import ./point { Point }
+
+with test_tabs, Lettering = InvisibleInk {}
+
+data InvisibleInk {}
+
+InvisibleInk is Lettering {
+  fn write(self, _pen: Pen, _text: Str, _center: Point, _size: F64, _color: Str) {}
+}
+
+// Its place and its size are in the screen's pixels.
+data Written { text: Text, center: Point, size: F64 }
+
+// Reads the one frame that these steps cause a still game to paint.
+fn read_frame(tab: BrowserTab, steps: fn()) -> List<Written> {
+  earlier = Lettering.write.calls.size
+  steps()
+  wait(200ms)
+  scale = tab.bounding_box(css("canvas")).width / (2.0 * reach)
+  Lettering.write.calls[earlier..].map(call => Written {
+    text: call.args.text,
+    center: (call.args.center + Point { x: reach, y: reach }) * scale,
+    size: call.args.size * scale,
+  })
+}
+
+// Whether it's on a plain, dark ground. A film, the wire or an arrow that ran through it would show
+// as a light spot on one of its diagonals.
+fn is_clear(tab: BrowserTab, written: Written) -> Bool {
+  (width, height) = (0.57 * written.size * F64(written.text.char_count()), 0.75 * written.size)
+  steps = max(width, height).ceil().to_int_clamped()
+  var darkest = 255, lightest = 0
+  for corner in [Point { x: width, y: height }, Point { x: width, y: -height }] {
+    for step in 0..=steps {
+      at = written.center + corner * (F64(step) / F64(steps) - 0.5)
+      color = tab.color_at(css("canvas"), at.x, at.y)
+      lightness = (2 * color.r + 7 * color.g + color.b) / 10
+      darkest = min(darkest, lightness)
+      lightest = max(lightest, lightness)
+    }
+  }
+
+  lightest < 140 and lightest - darkest < 50
+}
+
+test "no line runs through the label of a thin bubble on the wire" {
+  set_time_limit(120s)
+  tab = open_still_game(12)
+  for pair in ["JK", "AD", "AC"] { pop(tab, pair, lasting: 4s) }
+  frame = read_frame(tab, () => tab.resize(1000, 640))
+  letter = frame.find_where(it => it.text == "H") else panic("H isn't written")
+  expect frame[letter - 2..=letter].filter(it => is_clear(tab, it)).map(it => it.text)
+    == ["4 sides", "4", "H"]
+}
+
+test "on a phone, a crowded preview's gains are clear, and its letters are 11 pixels or more" {
+  set_time_limit(120s)
+  tab = open_still_game(15, is_phone: true)
+  tab.resize(360, 640)
+  wait(200ms)
+  frame = read_frame(tab, () => tap_at(tab, middle_of_film(settled(15), 'A', 'G')))
+  gains = frame.filter(it => it.text is "+7" | "−4")
+  expect gains.filter(it => is_clear(tab, it)).map(it => it.text) == ["+7", "−4", "−4"]
+  large = frame.filter(it => it.size >= 11.0).map(it => it.text)
+  expect large.filter(text => text[0] is 'A'..='Z').join("") == "ABCDEFGHIJKLM"
+}
