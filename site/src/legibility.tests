@@ -1,10 +1,14 @@
 // Whether the labels can be read. The page paints all but its text, and the tests then look at the
 // pixels that each piece of text would have covered.
+import random
 import test_tabs { BrowserTab, css, wait }
 import ./ink { Lettering, Pen }
 import ./paint { reach }
+import ./plan { foam_of }
 import ./player { middle_of_film, open_still_game, pop, settled, tap_at }
 import ./point { Point }
+import ./puzzles
+import ./turn { play, possible_pops }
 
 with test_tabs, Lettering = InvisibleInk {}
 
@@ -16,6 +20,14 @@ InvisibleInk is Lettering {
 
 // Its place and its size are in the screen's pixels.
 data Written { text: Text, center: Point, size: F64 }
+
+// About how wide and high its ink is.
+fn Written.span(self) -> Point { Point { x: 0.57 * F64(@text.char_count()), y: 0.75 } * @size }
+
+fn Written.overlaps(self, other: Written) -> Bool {
+  (apart, needed) = (other.center - @center, (@span() + other.span()) / 2.0)
+  apart.x.abs() < needed.x and apart.y.abs() < needed.y
+}
 
 // Reads the one frame that these steps cause a still game to paint.
 fn read_frame(tab: BrowserTab, steps: fn()) -> List<Written> {
@@ -33,7 +45,7 @@ fn read_frame(tab: BrowserTab, steps: fn()) -> List<Written> {
 // Whether it's on a plain, dark ground. A film, the wire or an arrow that ran through it would show
 // as a light spot on one of its diagonals.
 fn is_clear(tab: BrowserTab, written: Written) -> Bool {
-  (width, height) = (0.57 * written.size * F64(written.text.char_count()), 0.75 * written.size)
+  (width, height) = (written.span().x, written.span().y)
   steps = max(width, height).ceil().to_int_clamped()
   var darkest = 255, lightest = 0
   for corner in [Point { x: width, y: height }, Point { x: width, y: -height }] {
@@ -69,4 +81,25 @@ test "on a phone, a crowded preview's gains are clear, and its letters are 11 pi
   expect gains.filter(it => is_clear(tab, it)).map(it => it.text) == ["+7", "−4", "−4"]
   large = frame.filter(it => it.size >= 11.0).map(it => it.text)
   expect large.filter(text => text[0] is 'A'..='Z').join("") == "ABCDEFGHIJKLM"
+}
+
+test "all that's written in a preview can be read, partway through a random game on any screen" {
+  set_time_limit(300s)
+  number = each(6, 8, 10, 12, 14, 15)
+  (width, height) = [(360, 640), (640, 360), (1000, 640)][number / 2 % 3]
+  tab = open_still_game(number)
+  var rng = random.new(number), foam = foam_of(puzzles.all[number - 1].plan)
+  for _ in 0..puzzles.all[number - 1].par {
+    choice = rng.choice(possible_pops(foam)) else panic("there's no film")
+    _ = play(edit foam, choice)
+    pop(tab, "{choice.kept}{choice.lost}", lasting: 10s)
+  }
+
+  tab.resize(width, height)
+  wait(200ms)
+  frame = read_frame(tab, () => tab.press("n"))
+  expect frame.count(it => it.text[0] is 'A'..='Z' and it.size >= 11.0) == foam.air.size
+  for i, written in frame {
+    expect is_clear(tab, written) and not frame[..i].any(other => other.overlaps(written))
+  }
 }
