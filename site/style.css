@@ -55,9 +55,19 @@ p { margin: 0 }
   -webkit-tap-highlight-color: transparent;
 }
 
-.stage canvas { display: block; width: 100%; aspect-ratio: 1; touch-action: manipulation }
+.stage canvas { position: relative; display: block; width: 100%; aspect-ratio: 1; touch-action: manipulation }
 .stage canvas.aiming { cursor: pointer }
-.stage:has(:focus-visible) canvas { border-radius: 50%; outline: 2px dotted var(--ring); outline-offset: -0.25rem }
+
+/* The focus ring goes behind the canvas, so that it neither clips the handle nor crosses a label. */
+.stage:has(:focus-visible)::before {
+  content: "";
+  position: absolute;
+  width: 100%;
+  aspect-ratio: 1;
+  border-radius: 50%;
+  outline: 2px dotted var(--ring);
+  outline-offset: -0.25rem;
+}
 
 dialog { max-width: calc(100vw - 1.5rem); border: 1px solid var(--glass-edge); background: #131836 }
 dialog header { display: flex; align-items: center; gap: 1rem }
