@@ -42,6 +42,10 @@ SPEC.md leaves the details open, and they were decided as follows.
   empty. If any puff would leak later, it adds that the rest would trade again, and counts any more
   that would vanish by the end of the turn. It says no more, since that would give the puzzle away.
   Aiming never changes the foam, the count of pops or a score.
+- Each **label** is on a plate of its bubble's color, so that no line runs through it. Its letter is
+  set at 11 pixels or more. It shrinks to fit its bubble, and overhangs with a rim if that's too thin.
+  Arrows slide along their films to keep clear. Where tiny bubbles crowd together on a small phone,
+  the labels come first, and may cover an arrow or a short film, which can still be popped.
 - Sideways, from 640 by 360 up, the ring, the goal, the message and the three buttons are in view
   with no scrolling. Upright at 360 by 640, the ring, the goal and the message are. No message moves
   the foam or changes its size.
@@ -114,8 +118,8 @@ It's all in site/src.
 | The rules | walls, mesh, rewiring, foam, leaks, turn, goal |
 | Their lemmas | corners, flatness, proofs/* |
 | The puzzles | plan, puzzles, blowing, search |
-| The geometry | point, curve, layout, relax, faithful, sketch, shape, aiming |
-| What's shown | forecast, words, colors, sparks, ink, paint and paint_* |
+| The geometry | point, rect, curve, layout, relax, faithful, sketch, shape, aiming |
+| What's shown | forecast, words, plates, arrows, overlay, colors, sparks, ink, paint and paint_* |
 | The state | game, scene, hints, address, progress, keys, sound |
 | The views | app, stage, panel, message, picker, help, emblems |
 

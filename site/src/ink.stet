@@ -44,11 +44,19 @@ pub CanvasLettering is Lettering {
     pen.save()
     pen.translate(center.x, center.y)
     pen.scale(1.0 / text_scale, 1.0 / text_scale)
-    pen.font = "600 {(size * text_scale).round()}px ui-rounded, system-ui, sans-serif"
+
+    // Without its bars, the letter I would read as a 1 beside a figure.
+    family = if text == "I" {
+      "ui-monospace, monospace"
+    } else {
+      "ui-rounded, system-ui, sans-serif"
+    }
+
+    pen.font = "600 {(size * text_scale).round()}px {family}"
     pen.text_align = :center
     pen.text_baseline = :middle
 
-    // A dark edge keeps a label legible where it strays over a film or the wire.
+    // A dark edge keeps a label legible while a spark flies behind it.
     pen.stroke_style = "rgb(16 14 44 / 0.45)"
     pen.line_width = 4
     pen.stroke_text(text, 0, 0)

@@ -1,11 +1,11 @@
 // Whether the labels can be read. The page paints all but its text, and the tests then look at the
 // pixels that each piece of text would have covered.
 import random
-import test_tabs { BrowserTab, css, wait }
+import test_tabs { BrowserTab, becomes_true, css, wait }
 import ./ink { Lettering, Pen }
 import ./paint { reach }
 import ./plan { foam_of }
-import ./player { middle_of_film, open_still_game, pop, settled, tap_at }
+import ./player { message, middle_of_film, open_still_game, pop, settled, tap_at }
 import ./point { Point }
 import ./puzzles
 import ./turn { play, possible_pops }
@@ -67,8 +67,8 @@ test "no line runs through the label of a thin bubble on the wire" {
   for pair in ["JK", "AD", "AC"] { pop(tab, pair, lasting: 4s) }
   frame = read_frame(tab, () => tab.resize(1000, 640))
   letter = frame.find_where(it => it.text == "H") else panic("H isn't written")
-  expect frame[letter - 2..=letter].filter(it => is_clear(tab, it)).map(it => it.text)
-    == ["4 sides", "4", "H"]
+  expect frame[letter - 1..=letter + 1].filter(it => is_clear(tab, it)).map(it => it.text)
+    == ["4 sides", "H", "4"]
 }
 
 test "on a phone, a crowded preview's gains are clear, and its letters are 11 pixels or more" {
@@ -92,7 +92,8 @@ test "all that's written in a preview can be read, partway through a random game
   for _ in 0..puzzles.all[number - 1].par {
     choice = rng.choice(possible_pops(foam)) else panic("there's no film")
     _ = play(edit foam, choice)
-    pop(tab, "{choice.kept}{choice.lost}", lasting: 10s)
+    pop(tab, "{choice.kept}{choice.lost}")
+    expect becomes_true(30s, () => message(tab) != "The bubbles are trading air…")
   }
 
   tab.resize(width, height)

@@ -1,13 +1,15 @@
 // Paints one frame of the page's canvas.
 import browser
 import ./curve { Curve }
-import ./forecast { Forecast }
+import ./forecast { Forecast, Label }
 import ./ink { Pen }
+import ./overlay { Overlay }
 import ./paint_foam { paint_bubble, paint_film, paint_wire }
-import ./paint_marks { paint_arrow, paint_chosen_film, paint_hinted_film, paint_label }
+import ./paint_marks { paint_arrow, paint_chosen_film, paint_hinted_film, paint_label, paint_plate }
 import ./paint_sparks { paint_spark }
+import ./plates { Plate }
 import ./sparks { Spark }
-import ./shape { shape_of }
+import ./shape { Shape, shape_of }
 import ./sketch { Sketch }
 import ./turn { Pop, can_pop, pop_of }
 
@@ -27,9 +29,29 @@ pub fn paint(pen: Pen, drawing: Sketch, marks: Marks, flying: [Spark], seconds: 
 
   paint_films(pen, drawing, outlook.pop, marks.hint)
   paint_wire(pen)
-  paint_arrows(pen, drawing.curves, outlook)
+
+  overlay = overlay_for(bubbles, drawing.curves, outlook, pen.canvas.client_width)
+  for arrow in overlay.arrows { paint_arrow(pen, arrow) }
+  for plate in overlay.plates { paint_plate(pen, plate) }
   for spark in flying { paint_spark(pen, spark) }
-  for (region, label) in bubbles { paint_label(pen, region, label) }
+  for plate in overlay.plates { paint_label(pen, plate) }
+}
+
+// `width` is the canvas's, in the screen's pixels. It's 0 while the page has no room at all.
+pub fn overlay_for(
+  bubbles: [(Shape, Label)],
+  curves: [Curve],
+  outlook: Forecast,
+  width: Int,
+) -> Overlay {
+  pixel = 2.0 * reach / F64(max(width, 1))
+  var plates = List<Plate>()
+  for (region, label) in bubbles {
+    // An emptied bubble is too small to write in.
+    if label.air != 0 { plates.push(Plate(region, label, pixel)) }
+  }
+
+  Overlay(plates, curves, outlook, reach)
 }
 
 fn clear(pen: Pen) {
@@ -49,15 +71,5 @@ fn paint_films(pen: Pen, drawing: Sketch, chosen: Pop?, hint: Pop?) {
     } else if hint != pop {
       paint_film(pen, film, can_pop(drawing.foam, pop))
     }
-  }
-}
-
-// A spliced wall keeps the id and the direction of one of its pieces, so its arrow goes on that
-// one.
-fn paint_arrows(pen: Pen, curves: [Curve], outlook: Forecast) {
-  for film in curves {
-    leak = outlook.leaks.first_where(it => it.film == film.wall.id) else continue
-    is_leftward = outlook.foam.walls.any(wall => wall.id == leak.film and wall.left == leak.to)
-    paint_arrow(pen, film, is_leftward)
   }
 }

@@ -1,28 +1,16 @@
 import test_tabs { wait }
 import ./ink { Lettering }
-import ./player { begin_pop, color_at, middle_of_film, open_still_game, point_at, settled }
+import ./player {
+  begin_pop, color_at, is_inside, middle_of_film, open_still_game, point_at, settled,
+}
 import ./point { Point }
 import ./turn { play }
-import ./walls { Name }
 
 // This paints nothing. The tests read its calls.
 data Notepad {}
 
 Notepad is Lettering {
   fn write(self, _pen: Pen, _text: Str, _center: Point, _size: F64, _color: Str) {}
-}
-
-// A ray from a point that's inside a bubble crosses its walls an odd number of times.
-fn is_inside(drawing: Sketch, bubble: Name, at: Point) -> Bool {
-  var crossings = 0
-  for side in drawing.curves.filter(it => it.wall.bounds(bubble)) {
-    for i in 0..side.links() {
-      (a, b) = (side.beads[i].at - at, side.beads[i + 1].at - at)
-      if (a.y < 0.0) != (b.y < 0.0) and (a.cross(b) > 0.0) == (a.y < 0.0) { crossings += 1 }
-    }
-  }
-
-  crossings % 2 == 1
 }
 
 // All that these steps cause to be written inside each bubble. With less motion, that's one frame.
@@ -47,10 +35,10 @@ test "each bubble is painted with its own sides, air and letter, after a turn an
   begin_pop(tab, "AB")
   wait(2s)
   expect read_bubbles(drawing, () => tab.resize(900, 600))
-    == ["5 sides, 19, A", "3 sides, 6, C", "4 sides, 5, D", "4 sides, 7, E", "3 sides, 4, F"]
+    == ["5 sides, A, 19", "3 sides, C, 6", "4 sides, D, 5", "4 sides, E, 7", "3 sides, F, 4"]
   expect read_bubbles(settled(1), () => tab.press("z")) == [
-    "5 sides, 9, A", "4 sides, 6, B", "4 sides, 8, C", "4 sides, 5, D", "4 sides, 7, E",
-    "4 sides, 6, F",
+    "5 sides, A, 9", "4 sides, B, 6", "4 sides, C, 8", "4 sides, D, 5", "4 sides, E, 7",
+    "4 sides, F, 6",
   ]
 }
 
@@ -61,13 +49,13 @@ test "while a pop is foretold, each bubble is painted with its own gain or loss"
 
   // B and D lie at the film's ends, and so each would lose a side.
   expect read_bubbles(drawing, () => point_at(tab, middle_of_film(drawing, 'A', 'C'))) == [
-    "6 sides, 13, A, +5",
-    "vanishes, 3, B, −3",
+    "6 sides, A, 13, +5",
+    "vanishes, B, 3, −3",
     "joins A, C",
-    "3 sides, 8, D, −2",
-    "4 sides, 6, E, −2",
-    "5 sides, 7, F, +1",
-    "5 sides, 7, G, +1",
+    "3 sides, D, 8, −2",
+    "4 sides, E, 6, −2",
+    "5 sides, F, 7, +1",
+    "5 sides, G, 7, +1",
   ]
 }
 
@@ -77,9 +65,9 @@ test "the figures reach the canvas, in white, at the heart of each bubble" with 
   tab.resize(1280, 800)
   wait(200ms)
   for bubble in drawing.foam.bubbles() {
-    heart = shape_of(drawing.curves, bubble).heart
-    across =
-      List.filled_by(21, i => color_at(tab, heart + Point { x: 0.005 * F64(i - 10), y: -0.02 }))
+    // The air is to the right of the letter, and the two are centered together.
+    figure = shape_of(drawing.curves, bubble).heart + Point { x: 0.04, y: -0.02 }
+    across = List.filled_by(21, i => color_at(tab, figure + Point { x: 0.005 * F64(i - 10) }))
     expect 0 < across.count(color => min(color.r, min(color.g, color.b)) > 235) < across.size
   }
 }

@@ -1,53 +1,48 @@
 // Paints what's written over the foam: the labels, the chosen film and the arrows of its leaks.
 import browser
+import ./arrows { Arrow }
+import ./colors { hue_for }
 import ./curve { Curve }
-import ./forecast { Label }
 import ./ink { Lettering, Pen, stroke, trace_line }
-import ./point { Point }
-import ./shape { Shape }
+import ./plates { Plate }
+import ./rect { Rect }
 
 const gaining = "#a6ffcf"
 const losing = "#ffd479"
 
-// The corners of an arrow that points to the right.
-const arrow = [
-  (6.0, 0.0), (0.5, 3.2), (0.5, 0.9), (-5.0, 0.9), (-5.0, -0.9), (0.5, -0.9), (0.5, -3.2),
-]
+// A plate has its bubble's color. Where it overhangs it has a rim too, so that it looks like a
+// bulge of that bubble.
+pub fn paint_plate(pen: Pen, plate: Plate) {
+  hue = hue_for(plate.label.sides)
+  trace_plate(pen, plate.rect)
+  pen.fill_style = if plate.label.is_floating { "hsl({hue} 62% 29%)" } else { "hsl({hue} 42% 19%)" }
+  pen.fill()
 
-const arrow_scale = 0.007
+  pen.save()
+  trace_line(pen, plate.shape.outline)
+  pen.rect(-2, -2, 4, 4)
+  pen.clip(:evenodd)
+  trace_plate(pen, plate.rect)
+  stroke(pen, "hsl({hue} 100% 78%)", 0.007)
+  pen.restore()
+}
 
-pub fn paint_label(pen: Pen, shape: Shape, label: Label) {
-  // An emptied bubble is too small to write in.
-  if label.air == 0 { return }
+fn trace_plate(pen: Pen, rect: Rect) {
+  (corner, span) = (rect.center - rect.half, rect.half * 2.0)
+  pen.begin_path()
+  pen.round_rect(corner.x, corner.y, span.x, span.y, 0.024)
+}
 
-  size = (shape.inner_radius() * 0.7).clamp(0.085, 0.135)
-  small = max(size * 0.4, 0.05)
-  center = shape.heart - Point { y: size * 0.16 }
-  Lettering.write(pen, label.caption, center + Point { y: size * 0.76 }, small, "#ffffffd8")
+pub fn paint_label(pen: Pen, plate: Plate) {
+  for piece in plate.pieces {
+    color = match piece.part {
+      :letter => "#d6f2ff"
+      :air => "white"
+      :gain => if plate.label.gain > 0 { gaining } else { losing }
+      :caption => "#ffffffe8"
+    }
 
-  air = label.air else {
-    Lettering.write(pen, "{label.name}", center + Point { y: size * 0.15 }, small, "#ffffffb0")
-    return
-  }
-
-  half_width = size * 0.36 * F64("{air}".size)
-  Lettering.write(pen, "{air}", center, size, "white")
-  Lettering.write(
-    pen,
-    "{label.name}",
-    center - Point { x: half_width + small * 0.65 },
-    small,
-    "#ffffffb0",
-  )
-  if label.gain != 0 {
-    (sign, color) = if label.gain > 0 { ("+", gaining) } else { ("−", losing) }
-    Lettering.write(
-      pen,
-      "{sign}{label.gain.abs()}",
-      center + Point { x: half_width + small },
-      small * 1.2,
-      color,
-    )
+    Lettering.write(pen, piece.text, plate.rect.center + piece.offset, piece.size, color)
   }
 }
 
@@ -66,13 +61,10 @@ pub fn paint_hinted_film(pen: Pen, film: Curve) {
   stroke(pen, "#7dffb5", 0.018)
 }
 
-// An arrow across the middle of a film, which points into the bubble that gains.
-pub fn paint_arrow(pen: Pen, film: Curve, is_leftward: Bool) {
-  along = (film.bead_at(0.55).at - film.bead_at(0.45).at).direction()
-  forward = along.turned_left() * (if is_leftward { 1.0 } else { -1.0 })
-  trace_line(pen, arrow.map(((x, y)) => film.middle() + (forward * x + along * y) * arrow_scale))
+pub fn paint_arrow(pen: Pen, arrow: Arrow) {
+  trace_line(pen, arrow.corners)
   pen.close_path()
-  stroke(pen, "#171433", 0.012)
+  stroke(pen, "#171433", 2.0 * arrows.edge)
   pen.fill_style = "white"
   pen.fill()
 }

@@ -95,3 +95,16 @@ pub fn click_at(tab: BrowserTab, at: Point) {
   tab.pointer_down()
   tab.pointer_up()
 }
+
+// A ray from a point that's inside a bubble crosses its walls an odd number of times.
+pub fn is_inside(drawing: Sketch, bubble: Name, at: Point) -> Bool {
+  var crossings = 0
+  for side in drawing.curves.filter(it => it.wall.bounds(bubble)) {
+    for i in 0..side.links() {
+      (a, b) = (side.beads[i].at - at, side.beads[i + 1].at - at)
+      if (a.y < 0.0) != (b.y < 0.0) and (a.cross(b) > 0.0) == (a.y < 0.0) { crossings += 1 }
+    }
+  }
+
+  crossings % 2 == 1
+}

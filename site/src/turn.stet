@@ -134,7 +134,9 @@ pub fn play(edit foam: Foam, pop: Pop) -> List<Event> {
 pub fn rehearse(start: Foam, pop: Pop) -> (Foam, List<Event>) {
   require can_pop(start, pop)
   claim every _, puffs in result.0.air { puffs > 0 }
-  claim if after(start, :popped(pop)) is some(joined) { follows_first_round(joined, result.1, result.0) }
+  claim if after(start, :popped(pop)) is some(joined) {
+    follows_first_round(joined, result.1, result.0)
+  }
 
   var end = start
   events = play(edit end, pop)
@@ -143,9 +145,7 @@ pub fn rehearse(start: Foam, pop: Pop) -> (Foam, List<Event>) {
 }
 
 // A puff leaks after the first round, which is a turn's second event.
-pub fn leaks_later(events: [Event]) -> Bool {
-  events.size > 2 and events[2..].any(is_leaky)
-}
+pub fn leaks_later(events: [Event]) -> Bool { events.size > 2 and events[2..].any(is_leaky) }
 
 fn is_leaky(event: Event) -> Bool { event is :traded(round) and not round.is_empty() }
 
