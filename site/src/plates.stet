@@ -64,7 +64,8 @@ fn set(label: Label, growth: F64, pixel: F64) -> (List<Piece>, Point) {
   ([caption] + row, span / 2.0 + padding)
 }
 
-// `growth` goes from 0 for the smallest label to 1 for the largest, which is always somewhat larger.
+// `growth` goes from 0 for the smallest label to 1 for the largest, which is always somewhat
+// larger.
 fn piece(part: Part, text: Str, growth: F64, pixel: F64) -> Piece {
   least = part.least * pixel
   (small, large) = (max(part.small, least), max(part.large, 1.1 * least))

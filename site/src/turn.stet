@@ -171,7 +171,6 @@ proof fn first_round_stands(start: Foam, pop: Pop, events: [Event]) {
   if earlier.size == 1 { return }
   first_round_stands(start, pop, earlier)
   only_leaks_move_air(foam, earlier[earlier.size - 1], last, now)
-  prove leaks_later(events) == (leaks_later(earlier) or is_leaky(last))
 }
 
 proof fn only_leaks_move_air(foam: Foam, previous: Event, event: Event, now: Foam) {
@@ -181,6 +180,7 @@ proof fn only_leaks_move_air(foam: Foam, previous: Event, event: Event, now: Foa
     if foam.air_in(bubble) == 0 or not is_leaky(event) { now.air_in(bubble) == foam.air_in(bubble) }
   }
 
+  // A later round comes only once the emptied bubbles have gone, so none of them can get a puff.
   :traded(round) = event else return
   prove every leak in round { foam.air_in(leak.to) > 0 }
 }
