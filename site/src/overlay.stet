@@ -7,7 +7,7 @@ import ./plates { Plate }
 // The gap that's kept between two plates, and between a plate and the canvas's edge.
 const gap = 0.008
 
-// Parting two plates can push one onto a third, so it's done this many times over.
+// Parting two plates can push one onto a third, so it's done up to this many times.
 const passes = 12
 
 pub data Overlay { plates: List<Plate>, arrows: List<Arrow> }
@@ -30,6 +30,7 @@ pub fn Overlay.new(
 
 fn spread(edit plates: List<Plate>, arrows: [Arrow], reach: F64) {
   for _ in 0..passes {
+    before = plates.map(it => it.rect)
     for i in 0..plates.size {
       for arrow in arrows { make_way(edit plates[i], arrow) }
       for j in 0..i {
@@ -40,6 +41,7 @@ fn spread(edit plates: List<Plate>, arrows: [Arrow], reach: F64) {
     }
 
     for edit plate in plates { plate.rect.keep_within(reach - gap) }
+    if plates.map(it => it.rect) == before { return }
   }
 }
 
