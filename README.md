@@ -72,6 +72,9 @@ SPEC.md leaves the details open, and they were decided as follows.
 - No bubble leaves the wire, so a game that's called lost can't be won by more pops.
 - A preview has the turn's own join and first round. A bubble's label is given that bubble's air,
   sides and gain, and any side count in its caption is its own.
+- **A preview owns up to a chain.** It finds one exactly when a puff would leak after the first
+  round. The bubbles that it names would all vanish, and with those that it counts, they add up to
+  just the number that would. Putting that into words is only tested.
 - The list of possible pops has every film that may be popped, and no other.
 - Each score earns the stars that the rules say.
 - Smoothing the drawing leaves the foam's walls and air as they were.
@@ -104,10 +107,16 @@ page, and say nothing of where a curve or a label is drawn.
 - That the figures painted in a bubble are its own. Tests read what's written on the canvas and
   where, in a preview, after a turn and after Undo. They see that it leaves ink, but don't read the
   letters from the pixels.
+- That labels can be read. Tests look at their sizes, and at the pixels behind them, in eight
+  positions. For every preview of one random game of each listed puzzle, they see that each plate is
+  centered in its own bubble, and covers no other plate and no arrow.
+- That aiming changes nothing, and that a preview's words are the same by mouse, finger and keys.
+- What's in view, and that the ring stays put, with the longest previews on some forty screens.
 - The rest of the page, by mouse, finger and keys. Tests read back its words and figures, and a few
   of the canvas's pixels, but hear no sound.
 
-Random games are also compared with a second model of the rules, which has no walls or junctions.
+Random games and their previews are also compared with a second model of the rules, which has no
+walls or junctions.
 
 ## The code
 
