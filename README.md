@@ -50,6 +50,31 @@ SPEC.md leaves the details open, and they were decided as follows.
   with no scrolling. Upright at 360 by 640, the ring, the goal and the message are. No message moves
   the foam or changes its size.
 
+### The workshop
+
+- "Make your own" begins a new draft from the current puzzle's starting foam and goal, titled "My
+  foam", with nothing to undo. In the workshop, it keeps the draft that's open.
+- The **edits** are to set a bubble's air, split a bubble, remove a film, set the goal and set the
+  title. Nothing leaks or vanishes. In a split, the part that lies clockwise from the first side to
+  the second takes the earliest unused letter and half the air, rounded down.
+- The **limits** are 4 to 13 bubbles, each with 1 to 30 puffs, three sides or more, and one stretch
+  of wire at most. No two share more than one film. A goal has one to three floating bubbles of 2 to
+  12 sides, and may ask for their air (1 to 390) and the number on the wire (2 to 12). A title has 1
+  to 24 characters, counted as Unicode's code points, and loses any spaces typed at its ends.
+- An edit that would break a limit changes nothing, and a message says why. If it would break
+  several, the message names one. Neither it nor an edit that makes no difference is a step for Undo.
+- The draft is kept in the workshop's own address, so a reload keeps it, Back returns to it, and each
+  tab has its own. Undo's steps last until a reload, or until another draft is opened.
+- The **verdict** is that the goal is already met, or a par of 1 to 3 with the number of first pops
+  that can reach it, or that there's no way in 3 pops or fewer. It's "Thinking…" until it's known
+  for the draft that's shown. Play and Copy link need a par.
+- A **made puzzle** keeps no score, and Next leads to a fresh foam. Its address holds no par, so the
+  page works that out, a little at each frame, and no film can be popped until it has.
+- A **bad address** can't be read, isn't a flat foam in one piece, breaks a limit, or has no par of 1
+  to 3. It stands for the first unsolved puzzle, whose tip then follows "That address isn't a
+  puzzle." So does a `puzzle` or a `foam` that names none. An address that asks for none is silent.
+- On the screens above, the workshop's ring, verdict and any refusal are in view together.
+
 ## What's proved
 
 - **Air is whole puffs, and the total never changes,** in a pop, a round or a whole turn. No bubble
