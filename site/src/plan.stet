@@ -1,6 +1,7 @@
 // A plan is a foam in a form that's easy to write. "A7:BCD B4:*CAD …" says that bubble A holds
-// seven puffs and has B, C and D round it, in that order. A star stands for the wire.
+// seven puffs and has B, C and D round it, in clockwise order. A star stands for the wire.
 import ./foam { Foam }
+import ./mesh { fit_together }
 import ./walls { Name, Wall }
 
 pub const wire = '*'
@@ -23,6 +24,41 @@ pub fn write(cells: [Cell]) -> Text {
 
 pub fn build(cells: [Cell]) -> Foam {
   Foam(walls_of(cells), Map.of(cells, cell => (cell.name, cell.air)))
+}
+
+// The same for cells from outside, which may be anything. It's none unless they make a flat foam in
+// one piece, in which each bubble has just the ring that its cell gives.
+pub fn try_build(cells: [Cell]) -> Foam? {
+  (walls, air) = (walls_of(cells), Map.of(cells, cell => (cell.name, cell.air)))
+  if air.size != cells.size or air.any((_, puffs) => puffs <= 0) { return none }
+  if not fit_together(walls, air) { return none }
+
+  // A wall is built from just one of its two cells, so the other could still disagree.
+  if not cells.all(cell => from_earliest(cell.ring) == ring_of(walls, cell.name)) { return none }
+  Foam(walls, air)
+}
+
+// A foam's plan, in the order of its letters. Foams that are alike have the same one.
+pub fn cells_of(foam: Foam) -> List<Cell> {
+  foam.bubbles().map(name => Cell { name, air: foam.air_in(name), ring: ring_of(foam.walls, name) })
+}
+
+// What's across each of a bubble's sides, clockwise from the wire or else the earliest letter.
+pub fn ring_of(walls: [Wall], bubble: Name) -> List<Name> {
+  sides = walls.filter(wall => wall.bounds(bubble))
+  var ring = List<Name>(), side = sides.first()
+  for _ in sides {
+    wall = side else break
+    ring.push(if wall.left == bubble { wall.right else wire } else { wall.left })
+    side = sides.first_where(next => next.start(bubble) == wall.stop(bubble))
+  }
+
+  from_earliest(ring)
+}
+
+fn from_earliest(ring: [Name]) -> List<Name> {
+  at = ring.find_where(name => ring.all(other => name <= other)) else return []
+  ring[at..] + ring[..at]
 }
 
 pub fn walls_of(cells: [Cell]) -> List<Wall> {

@@ -1,0 +1,45 @@
+// A puzzle that a player has made. Only `Draft.new` builds one, so that no edit and no address can
+// get round the limits.
+import ./foam { Foam }
+import ./goal { Goal }
+import ./limits { Refusal, is_allowed_foam, is_allowed_goal, is_allowed_title }
+import ./plan { Cell }
+import ./puzzles { Puzzle }
+
+pub type Draft {
+  pub readonly title: Text,
+  // The goal, with its side counts left in the order that they were asked for.
+  pub readonly wish: Goal,
+  pub readonly cells: List<Cell>,
+  pub readonly foam: Foam,
+}
+  claim is_allowed_title(@title) and is_allowed_goal(@wish) and is_allowed_foam(@foam)
+  claim identical(some(@foam), plan.try_build(@cells))
+
+pub fn Draft.new(title: Str, wish: Goal, cells: [Cell]) -> Draft {
+  claim never panics
+  claim if succeeds {
+    result.title == title and result.wish == wish and result.cells == cells
+  }
+
+  limits.check_title(title)
+  limits.check_goal(wish)
+
+  // The sizes come first, since fitting the walls of a vast foam together would freeze the page.
+  limits.check_count(cells.size)
+  for cell in cells {
+    limits.check_air(cell.name, cell.air)
+    if cell.ring.size > cells.size { fail Refusal.not_a_foam }
+  }
+
+  foam = plan.try_build(cells) else fail Refusal.not_a_foam
+  limits.check_foam(foam)
+  Draft { title, wish, cells, foam }
+}
+
+// How the workshop begins.
+pub fn Draft.of(puzzle: Puzzle) -> Draft {
+  Draft("My foam", puzzle.goal, plan.read(puzzle.plan)) catch _ { panic("a puzzle breaks a limit") }
+}
+
+pub fn Draft.goal(self) -> Goal { Goal { ..@wish, floating: @wish.floating.sorted() } }
