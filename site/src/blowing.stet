@@ -29,26 +29,10 @@ fn grow(count: Int, edit rng: Rng) -> List<Cell> {
     candidates = List.filled_by(3, _ => rng.below(cells.size))
     parent = candidates.max_by(i => cells[i].ring.size) else panic("there are no candidates")
     first_side = rng.below(cells[parent].ring.size)
-    divide(edit cells, parent, first_side)
+    child = Char(u8(Int('A') + cells.size))
+    plan.divide(edit cells, parent, first_side, cells[parent].ring.size / 2, child)
   }
 
   for edit cell in cells { cell.air = cell.ring.size + 1 + rng.below(11) }
   cells
-}
-
-// Stretches a new film from one side of a bubble to the opposite side, which is a pop in reverse.
-fn divide(edit cells: List<Cell>, at: Int, first_side: Int) {
-  (parent, size) = (cells[at].name, cells[at].ring.size)
-  ring = List.filled_by(size, i => cells[at].ring[(first_side + i) % size])
-  (child, half) = (Char(u8(Int('A') + cells.size)), size / 2)
-
-  for edit cell in cells {
-    place = cell.ring.find(parent) else continue
-    if cell.name == ring[0] { cell.ring.insert(place + 1, child) }
-    if cell.name == ring[half] { cell.ring.insert(place, child) }
-    if ring[half + 1..].has(cell.name) { cell.ring[place] = child }
-  }
-
-  cells[at].ring = ring[..half + 1] + [child]
-  cells.push(Cell { name: child, air: 1, ring: ring[half..] + [ring[0], parent] })
 }

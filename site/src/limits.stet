@@ -20,6 +20,8 @@ pub type Refusal =
   | too_few_sides(bubble: Name)
   | several_films(a: Name, b: Name)
   | not_a_foam
+  | too_small_to_split(bubble: Name)
+  | no_such_part
   | bad_floating
   | bad_goal_air
   | bad_on_wire

@@ -52,7 +52,7 @@ fn Model.trade(edit self) -> Int {
   leaked
 }
 
-fn Model.join(edit self, kept: Name, lost: Name) {
+pub fn Model.join(edit self, kept: Name, lost: Name) {
   @rings[kept] = opened_at(@ring(kept), lost) + opened_at(@ring(lost), kept)
   _ = @rings.swap_remove(lost)
   puffs = @air.swap_remove(lost) else 0
@@ -75,4 +75,40 @@ fn without_repeats(ring: [Name]) -> List<Name> {
   }
 
   if short.is_empty() { [wire] } else { short }
+}
+
+// The part that lies clockwise from `first` to `second` becomes a new bubble.
+pub fn Model.split(edit self, name: Name, first: Name, second: Name) {
+  child = "ABCDEFGHIJKLMN".bytes.map(it => Char(it)).filter(it => not @air.has(it))[0]
+  onward = opened_at(@ring(name), first)
+  at = onward.find(second) else panic("it isn't in the ring")
+  @rings[child] = [name, first] + onward[..=at]
+  @rings[name] = [child] + onward[at..] + [first]
+
+  // A neighbor sees the bubble's sides in the opposite order.
+  for other in [first] + onward[..=at] {
+    if other == wire { continue }
+    var seen: List<Name> = [child]
+    if other == first { seen = [child, name] }
+    if other == second { seen = [name, child] }
+    @rings[other] = seen + opened_at(@ring(other), name)
+  }
+
+  puffs = @air.get(name) else 0
+  @air[child] = puffs / 2
+  @air[name] = puffs - puffs / 2
+}
+
+pub fn Model.is_within_limits(self) -> Bool {
+  4 <= @air.size <= 13
+    and @air.all((_, puffs) => 1 <= puffs <= 30)
+    and @rings.all((_, ring) => ring.size >= 3 and Set.of(ring).size == ring.size)
+}
+
+// Each ring begins at the wire, or else at its earliest letter.
+pub fn Model.cells(self) -> List<Cell> {
+  @names().map(name => {
+    first = @ring(name).min() else wire
+    Cell { name, air: @air.get(name) else 0, ring: [first] + opened_at(@ring(name), first) }
+  })
 }

@@ -80,6 +80,23 @@ pub fn walls_of(cells: [Cell]) -> List<Wall> {
 
 pub fn foam_of(text: Str) -> Foam { build(read(text)) }
 
+// Stretches a new film across a bubble, which is a pop in reverse. It runs from one side to the side
+// that's `span` further round. The bubble keeps that part, and the rest goes to `child`, with no air.
+pub fn divide(edit cells: List<Cell>, at: Int, first_side: Int, span: Int, child: Name) {
+  (parent, size) = (cells[at].name, cells[at].ring.size)
+  ring = List.filled_by(size, i => cells[at].ring[(first_side + i) % size])
+
+  for edit cell in cells {
+    place = cell.ring.find(parent) else continue
+    if cell.name == ring[0] { cell.ring.insert(place + 1, child) }
+    if cell.name == ring[span] { cell.ring.insert(place, child) }
+    if ring[span + 1..].has(cell.name) { cell.ring[place] = child }
+  }
+
+  cells[at].ring = ring[..span + 1] + [child]
+  cells.push(Cell { name: child, air: 0, ring: ring[span..] + [ring[0], parent] })
+}
+
 // The number of the junction where these three meet.
 fn number(edit junctions: Map<List<Name>, Int>, meeting: [Name]) -> Int {
   next = junctions.size
