@@ -1,5 +1,6 @@
 // The rules written a second way, for the tests to compare with. It has no walls or junctions, only
 // the ring of neighbors round each bubble.
+import ./goal { Goal }
 import ./plan { Cell, wire }
 import ./walls { Name }
 
@@ -111,4 +112,34 @@ pub fn Model.cells(self) -> List<Cell> {
     first = @ring(name).min() else wire
     Cell { name, air: @air.get(name) else 0, ring: [first] + opened_at(@ring(name), first) }
   })
+}
+
+// The floating bubbles' sides and air, and the number of the others.
+pub fn Model.arrangement(self) -> Goal {
+  floating = @names().filter(name => not @ring(name).has(wire))
+  Goal {
+    floating: floating.map(name => @ring(name).size).sorted(),
+    air: floating.sum(name => @air.get(name) else 0),
+    on_wire: @air.size - floating.size,
+  }
+}
+
+// What each pop that may be made would leave.
+pub fn Model.sequels(self) -> List<Model> {
+  @names().flat_map(a => @names().filter(b => a < b and @can_join(a, b)).map(b => {
+    var next = copy self
+    next.pop(a, b)
+    next
+  }))
+}
+
+// It's none if that would take more than `most` pops.
+pub fn Model.fewest_pops(self, goal: Goal, most: Int) -> Int? {
+  now = @arrangement()
+  if now == Goal { ..goal, air: goal.air else now.air, on_wire: goal.on_wire else now.on_wire } {
+    return 0
+  }
+
+  if most == 0 { return none }
+  1 + try @sequels().filter_map(next => next.fewest_pops(goal, most - 1)).min()
 }
