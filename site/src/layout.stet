@@ -25,7 +25,7 @@ pub fn lay_out(walls: [Wall]) -> List<Curve> {
   })
 }
 
-fn places_on_wire(walls: [Wall]) -> Map<Int, Point> {
+pub fn places_on_wire(walls: [Wall]) -> Map<Int, Point> {
   wire = walls.filter(wall => not wall.is_film())
   var places = Map<Int, Point>(), stretch = wire[0]
   for i in 0..wire.size {

@@ -9,7 +9,7 @@ import ./paint_marks { paint_arrow, paint_chosen_film, paint_hinted_film, paint_
 import ./paint_sparks { paint_spark }
 import ./plates { Plate }
 import ./sparks { Spark }
-import ./shape { Shape, shape_of }
+import ./shape { Shape }
 import ./sketch { Sketch }
 import ./turn { Pop, can_pop, pop_of }
 
@@ -23,8 +23,7 @@ pub fn paint(pen: Pen, drawing: Sketch, marks: Marks, flying: [Spark], seconds: 
   clear(pen)
 
   outlook = Forecast(drawing.foam, marks.aim)
-  bubbles =
-    drawing.foam.bubbles().map(name => (shape_of(drawing.curves, name), outlook.label_for(name)))
+  bubbles = drawing.foam.bubbles().map(name => (drawing.shape_of(name), outlook.label_for(name)))
   for (region, label) in bubbles { paint_bubble(pen, region, label, seconds) }
 
   paint_films(pen, drawing, outlook.pop, marks.hint)

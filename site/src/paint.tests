@@ -66,7 +66,7 @@ test "the figures reach the canvas, in white, at the heart of each bubble" with 
   wait(200ms)
   for bubble in drawing.foam.bubbles() {
     // The air is to the right of the letter, and the two are centered together.
-    figure = shape_of(drawing.curves, bubble).heart + Point { x: 0.04, y: -0.02 }
+    figure = drawing.shape_of(bubble).heart + Point { x: 0.04, y: -0.02 }
     across = List.filled_by(21, i => color_at(tab, figure + Point { x: 0.005 * F64(i - 10) }))
     expect 0 < across.count(color => min(color.r, min(color.g, color.b)) > 235) < across.size
   }

@@ -83,6 +83,7 @@ table advance(character: Char) -> F64 {
   ' ' or 'i' or 'j' => 0.35
   'I' or 'J'        => 0.6
   'M'               => 1.0
+  'W'               => 1.1
   'a'..='z'         => 0.66
   '0'..='9'         => 0.7
   else              => 0.82

@@ -5,7 +5,6 @@ import ./goal { floating_bubbles }
 import ./leaks { Leak }
 import ./plan { foam_of }
 import ./puzzles
-import ./shape { shape_of }
 import ./sketch { Sketch }
 import ./sound
 import ./sparks { Spark, flurry, puff, spray }
@@ -60,7 +59,7 @@ pub action act_out(events: List<Event>, is_win: Bool) {
 fn celebrate() {
   sound.fanfare()
   for bubble in floating_bubbles(@drawing.foam) {
-    heart = shape_of(@drawing.curves, bubble).heart
+    heart = @drawing.shape_of(bubble).heart
     launch(flurry(heart, edit @rng))
   }
 }
@@ -78,7 +77,7 @@ fn burst(a: Name, b: Name) {
 }
 
 fn puff_for(leak: Leak) -> Spark {
-  (giver, taker) = (shape_of(@drawing.curves, leak.from), shape_of(@drawing.curves, leak.to))
+  (giver, taker) = (@drawing.shape_of(leak.from), @drawing.shape_of(leak.to))
   film = film_where(wall => wall.id == leak.film)
   puff(giver.heart, film, taker.heart, F64(puff_flight.ms()) / 1000.0)
 }

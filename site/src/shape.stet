@@ -1,6 +1,7 @@
 // The region that a bubble covers in the drawing.
 import ./curve { Curve }
 import ./point { Point }
+import ./rect { Rect }
 import ./walls { Name }
 
 // `heart` is a roomy spot inside the outline, where the bubble's label goes.
@@ -10,9 +11,37 @@ pub data Oval { center: Point, tilt: F64, long_radius: F64, short_radius: F64 }
 
 pub fn shape_of(curves: [Curve], bubble: Name) -> Shape {
   outline = outline_of(curves, bubble)
-  var heart = widest_spot(outline)
+  Shape { outline, heart: heart_near(outline, outline.sum(at => at.y) / F64(outline.size)) }
+}
+
+// Nested bubbles are arcs round one center, so their hearts would all be in a row, where each is
+// narrowest. This moves a cramped heart to a spot that has clearly more room for a label.
+pub fn Shape.at_its_roomiest(self) -> Shape {
+  var best = @heart, to_beat = label_room(@outline, @heart) * 1.25
+  if to_beat > 1.25 { return self }
+
+  bounds = Rect.around(@outline, 0.0)
+  for share in [-0.8, 0.8, -0.5, 0.5] {
+    heart = heart_near(@outline, bounds.center.y + share * bounds.half.y)
+    room = label_room(@outline, heart)
+    if room > to_beat {
+      best = heart
+      to_beat = room * 1.1
+    }
+  }
+
+  Shape { outline: @outline, heart: best }
+}
+
+// How much of a phone's smallest label would fit here, where 1 is all of it.
+fn label_room(outline: [Point], heart: Point) -> F64 {
+  outline.map(at => max((at.x - heart.x).abs() / 0.17, (at.y - heart.y).abs() / 0.1)).min() else 0.0
+}
+
+fn heart_near(outline: [Point], y: F64) -> Point {
+  var heart = widest_spot(outline, y)
   for _ in 0..16 { heart += way_inward(outline, heart) }
-  Shape { outline, heart }
+  heart
 }
 
 // The distance from the heart to the nearest wall.
@@ -58,10 +87,9 @@ fn outline_of(curves: [Curve], bubble: Name) -> List<Point> {
   outline
 }
 
-// The middle of the widest span at the outline's average height. A crescent's center lies outside
-// it, but this spot never does.
-fn widest_spot(outline: [Point]) -> Point {
-  y = outline.sum(at => at.y) / F64(outline.size)
+// The middle of the widest span at this height. A crescent's center lies outside it, but this spot
+// never does.
+fn widest_spot(outline: [Point], y: F64) -> Point {
   var crossings = List<F64>()
   for i, from in outline {
     to = outline[(i + 1) % outline.size]

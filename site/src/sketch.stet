@@ -1,11 +1,15 @@
 // A foam together with the curves that picture it. The foam decides what touches, and the curves
 // only follow.
 import math { pi }
-import ./curve { Curve, areas }
+import ./curve { Bead, Curve, areas }
 import ./faithful { is_faithful }
 import ./foam { Foam }
 import ./layout { lay_out }
+import ./lopsided
+import ./netting
+import ./point { Point }
 import ./relax
+import ./shape { Shape }
 import ./turn { Event, after }
 import ./walls { Name, Wall }
 
@@ -25,10 +29,14 @@ const resting_speed = 0.00004
 // a slight twist, which would turn them in the frame for ever.
 const most_settling_steps = 4000
 
+// A foam that a player has made meets more and more drag, and has all but stopped by this step.
+const most_made_steps = 1200
+
 pub type Sketch {
   pub readonly foam: Foam,
   pub readonly curves: List<Curve>,
   rooms: Map<Name, F64>,
+  is_made: Bool = false,
   is_stalled: Bool = false,
   steps_since_event: Int = 0,
 }
@@ -41,6 +49,48 @@ pub fn Sketch.new(take foam: Foam) -> Sketch {
   curves = lay_out(foam.walls)
   rooms = areas(curves)
   Sketch { foam, curves, rooms }
+}
+
+// A drawing for a foam that a player has made, which may be far more lopsided than any listed one.
+pub fn Sketch.made(take foam: Foam) -> Sketch {
+  claim identical(result.foam, old foam)
+
+  curves = netting.lay_out(foam.walls)
+  rooms = areas(curves)
+  Sketch { foam, curves, rooms, is_made: true }
+}
+
+// A drawing of an edited foam, which is as like this one as it can easily be.
+pub fn Sketch.redrawn(self, take foam: Foam) -> Sketch {
+  claim identical(result.foam, old foam)
+
+  is_same_shape = foam.walls == @foam.walls and not @is_stalled
+  curves = if is_same_shape { @curves } else { turned_like(netting.lay_out(foam.walls), @curves) }
+  rooms = if is_same_shape { @rooms } else { areas(curves) }
+  Sketch { foam, curves, rooms, is_made: true }
+}
+
+// Turns the curves in their frame, so as to bring the walls nearest to their namesakes in `others`.
+fn turned_like(take curves: List<Curve>, others: [Curve]) -> List<Curve> {
+  claim result.map(curve => curve.wall) == (old curves).map(curve => curve.wall)
+
+  var pull = Point {}
+  for curve in curves {
+    (left, right) = (curve.wall.left, curve.wall.right)
+    other = others.first_where(it => it.wall.left == left and it.wall.right == right) else continue
+    pull += Point { x: curve.middle().dot(other.middle()), y: curve.middle().cross(other.middle()) }
+  }
+
+  turn = Point.at_angle(pull.angle())
+  curves.map(curve => Curve {
+    wall: curve.wall,
+    beads: curve.beads.map(bead => Bead { at: bead.at * turn.x + bead.at.turned_left() * turn.y }),
+  })
+}
+
+pub fn Sketch.shape_of(self, bubble: Name) -> Shape {
+  found = shape.shape_of(@curves, bubble)
+  if @is_made { found.at_its_roomiest() } else { found }
 }
 
 // Lets the curves relax for some steps. It returns false if they couldn't move at all without
@@ -74,9 +124,15 @@ fn Sketch.try_move(edit self, steps: Int) -> Bool {
     @rooms = areas(proposed)
   }
 
+  dues = @dues()
+  drag = drag_after(@steps_since_event)
   for _ in 0..steps {
-    @rooms = eased(@rooms, @foam)
-    relax.step(edit proposed, @rooms)
+    @rooms = eased(@rooms, dues)
+    if @is_made {
+      lopsided.step(edit proposed, @rooms, drag)
+    } else {
+      relax.step(edit proposed, @rooms)
+    }
   }
 
   @is_stalled = not is_faithful(proposed, @foam.walls)
@@ -85,22 +141,36 @@ fn Sketch.try_move(edit self, steps: Int) -> Bool {
   true
 }
 
+fn drag_after(steps: Int) -> F64 {
+  spent = min(F64(steps) / F64(most_made_steps), 1.0)
+  0.03 + 0.3 * spent * spent
+}
+
 pub fn Sketch.is_at_rest(self) -> Bool {
   // Whatever the physics does, a drawing that's left alone doesn't keep the page busy for ever.
   claim if @steps_since_event >= most_settling_steps { result }
+  claim if @is_made and @steps_since_event >= most_made_steps { result }
 
   if @steps_since_event >= most_settling_steps { return true }
-  @rooms.all((bubble, room) => room.is_near(due_area(@foam, bubble), 0.001))
+  if @is_made and @steps_since_event >= most_made_steps { return true }
+  dues = @dues()
+  @rooms.all((bubble, room) => room.is_near(dues.get(bubble) else 0.0, 0.001))
     and @curves.all(curve => curve.beads.all(bead => bead.velocity.length() < resting_speed))
 }
 
-fn eased(rooms: Map<Name, F64>, foam: Foam) -> Map<Name, F64> {
+fn eased(rooms: Map<Name, F64>, dues: Map<Name, F64>) -> Map<Name, F64> {
   var next = Map<Name, F64>()
   for bubble, room in rooms {
-    next[bubble] = room + (due_area(foam, bubble) - room) * easing
+    next[bubble] = room + ((dues.get(bubble) else 0.0) - room) * easing
   }
 
   next
+}
+
+// The area that each bubble should come to have.
+fn Sketch.dues(self) -> Map<Name, F64> {
+  to_scale = Map.of(@foam.bubbles(), bubble => (bubble, due_area(@foam, bubble)))
+  if @is_made { lopsided.shared_out(to_scale, @curves, @foam) } else { to_scale }
 }
 
 fn due_area(foam: Foam, bubble: Name) -> F64 {
