@@ -69,7 +69,7 @@ SPEC.md leaves the details open, and they were decided as follows.
   that can reach it, or that there's no way in 3 pops or fewer. It's "Thinking…" until it's known
   for the draft that's shown. Play and Copy link need a par.
 - A **made puzzle** keeps no score, and Next leads to a fresh foam. Its address holds no par, so the
-  page works that out, a little at each frame, and no film can be popped until it has.
+  page works that out, a little at each frame, and shows "Thinking…" in its place until it has.
 - A **bad address** can't be read, isn't a flat foam in one piece, breaks a limit, or has no par of 1
   to 3. It stands for the first unsolved puzzle, whose tip then follows "That address isn't a
   puzzle." So does a `puzzle` or a `foam` that names none. An address that asks for none is silent.

@@ -55,6 +55,7 @@ p { margin: 0 }
   -webkit-tap-highlight-color: transparent;
 }
 
+.stage.waiting { justify-content: center; min-height: 18rem; color: var(--quiet) }
 .stage canvas { position: relative; display: block; width: 100%; aspect-ratio: 1; touch-action: manipulation }
 .stage canvas.aiming { cursor: pointer }
 

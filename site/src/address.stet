@@ -1,38 +1,50 @@
 // Which puzzle the page's address asks for.
 import router
 import ./blowing { blow }
+import ./draft { Draft }
+import ./link
 import ./puzzles { Puzzle }
 
 // The listed puzzles are numbered from 1.
-pub type Source = listed(number: Int) | fresh(seed: Int)
+pub type Source = listed(number: Int) | fresh(seed: Int) | made(draft: Draft, par: Int)
+
+// A made puzzle is only a `candidate` until its par has been worked out.
+pub type Request = nothing | puzzle(Source) | candidate(Draft) | unreadable
 
 const seeds = 100_000
 
-pub live requested = source_in(router.query("puzzle")?.to_int(), router.query("foam")?.to_int())
+pub live requested = request_in(router.query("puzzle"), router.query("foam"), router.query("made"))
 
-fn source_in(puzzle: Int?, foam: Int?) -> Source? {
-  if puzzle is some(number) and 1 <= number <= puzzles.all.size { return :listed(number) }
-  if foam is some(seed) and 0 <= seed < seeds { return :fresh(seed) }
-  none
+fn request_in(puzzle: Text?, foam: Text?, made: Text?) -> Request {
+  if puzzle?.to_int() is some(number) and 1 <= number <= puzzles.all.size {
+    return :puzzle(:listed(number))
+  }
+
+  if foam?.to_int() is some(seed) and 0 <= seed < seeds { return :puzzle(:fresh(seed)) }
+  if made is some(text) { return :candidate(link.read(text) else return :unreadable) }
+  if puzzle is none and foam is none { :nothing } else { :unreadable }
 }
+
+pub fn of_made(draft: Draft) -> Href { "?made={link.write(draft)}" }
 
 pub fn Source.puzzle(self) -> Puzzle {
   match self {
     :listed(number) => puzzles.all[number - 1]
     :fresh(seed) => blow(seed)
+    :made(draft, par) => draft.puzzle(par)
   }
 }
 
 // After the last listed puzzle, the fresh ones go on without end.
-pub fn go_past(source: Source) {
+pub fn go_past(source: Source?) {
   match source {
-    :listed(number) if number < puzzles.all.size => router.push("?puzzle={number + 1}")
+    some(:listed(number)) if number < puzzles.all.size => router.push("?puzzle={number + 1}")
     else => go_to_fresh(source)
   }
 }
 
 // It never picks the current seed, since an address that doesn't change would do nothing.
-pub fn go_to_fresh(current: Source) {
-  last = if current is :fresh(seed) { seed } else { 0 }
+pub fn go_to_fresh(current: Source?) {
+  last = if current is some(:fresh(seed)) { seed } else { 0 }
   router.push("?foam={(last + 1 + Random.below(seeds - 1)) % seeds}")
 }

@@ -1,6 +1,7 @@
 // The page: the foam, with its goal and controls beside it.
 import icons { Icon }
 import widgets/tooltips
+import ./game
 import ./help { Help }
 import ./ink { CanvasLettering, Lettering }
 import ./keys
@@ -15,7 +16,7 @@ view Page() {
   var is_picking = false
   var is_reading_rules = false
 
-  <main class="game dark" on.keydown={keys.press(event)}>
+  <main class="game dark" on.keydown={if game.source is not none { keys.press(event) }}>
     <header class="masthead">
       <h1>"Foam " <em>"in a"</em> " Wire Frame"</h1>
       <button
@@ -36,9 +37,13 @@ view Page() {
         <Icon name={icons.circle_question_mark}/>
       </button>
     </header>
-    <Brief on.browse={@is_picking = true}/>
-    <div class="stage"><Stage/></div>
-    <Controls/>
+    if game.source is none {
+      <p class="stage waiting" role="status">"Thinking…"</p>
+    } else {
+      <Brief on.browse={@is_picking = true}/>
+      <div class="stage"><Stage/></div>
+      <Controls/>
+    }
     if @is_picking { <Picker on.close={@is_picking = false}/> }
     if @is_reading_rules { <Help on.close={@is_reading_rules = false}/> }
     <tooltips.Tooltips/>

@@ -42,4 +42,9 @@ pub fn Draft.of(puzzle: Puzzle) -> Draft {
   Draft("My foam", puzzle.goal, plan.read(puzzle.plan)) catch _ { panic("a puzzle breaks a limit") }
 }
 
+pub fn Draft.puzzle(self, par: Int) -> Puzzle {
+  tip = "This puzzle was made in the workshop. A friend who opens this address gets the same one."
+  Puzzle { title: @title, tip, goal: @goal(), par, plan: plan.write(@cells) }
+}
+
 pub fn Draft.goal(self) -> Goal { Goal { ..@wish, floating: @wish.floating.sorted() } }

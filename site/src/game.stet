@@ -2,6 +2,7 @@
 import extra/undo
 import ./address { Source }
 import ./hints
+import ./judge
 import ./plan { foam_of }
 import ./point { Point }
 import ./progress
@@ -16,7 +17,20 @@ pub type Aimer = mouse(at: Point) | finger | keys
 // What an address that names no puzzle stands for. It's fixed for the visit, so that Back works.
 var landing = progress.first_unsolved()
 
-pub live source: Source = address.requested else :listed(@landing)
+// It's none while there's no puzzle to play.
+pub live source: Source? = match address.requested {
+  :puzzle(asked) => asked
+  :candidate(draft) => match judge.verdict {
+    some(:par(par, _, _)) => :made(draft, par)
+    some(_) => :listed(@landing)
+    none => none
+  }
+  :nothing | :unreadable => :listed(@landing)
+}
+
+pub live is_bad_address =
+  address.requested is :unreadable or (address.requested is :candidate(_) and @source is some(:listed(_)))
+
 pub var puzzle = puzzles.all[0]
 pub var pops = 0
 pub var last_turn = List<Event>()
@@ -50,7 +64,8 @@ tested claim if not scene.act_out.running { scene.drawing.foam == @foam }
 task follow_address {
   restart on @source
 
-  @puzzle = @source.puzzle()
+  chosen = @source else return
+  @puzzle = chosen.puzzle()
   start_over()
 }
 
@@ -75,7 +90,7 @@ pub fn pop(choice: Pop) {
 
   @last_turn = play(edit @foam, choice)
   is_win = @puzzle.goal.is_met_by(@foam)
-  if is_win and @source is :listed(_) { progress.record(@puzzle.title, @pops) }
+  if is_win and @source is some(:listed(_)) { progress.record(@puzzle.title, @pops) }
   scene.act_out(@last_turn, is_win)
 }
 
@@ -91,7 +106,10 @@ pub fn take_back() {
 
 pub fn start_over() {
   @history.clear()
-  resume(Sketch(foam_of(@puzzle.plan)), 0)
+  match @source {
+    some(:made(draft, _)) => resume(Sketch.made(draft.foam), 0)
+    else => resume(Sketch(foam_of(@puzzle.plan)), 0)
+  }
 }
 
 fn resume(take drawing: Sketch, pops_so_far: Int) {

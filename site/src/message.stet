@@ -27,8 +27,9 @@ fn advice() -> Text {
       "Pop the green film, between {pop.kept} and {pop.lost}. You're {words.pops(needed)} away."
     some(:out_of_reach) =>
       "There's no way to the goal from here in {hints.pops_ahead} pops or fewer. Try Undo."
-    none if game.last_turn.is_empty() => game.puzzle.tip
-    none => words.about_turn(game.last_turn)
+    none if not game.last_turn.is_empty() => words.about_turn(game.last_turn)
+    none if game.is_bad_address => "That address isn't a puzzle. {game.puzzle.tip}"
+    none => game.puzzle.tip
   }
 }
 

@@ -18,8 +18,8 @@ pub view Brief(on.browse) {
       <button class="browse" aria-haspopup="dialog" on.click={on.browse()}>
         <Icon name={icons.layout_grid}/>
         match game.source {
-          :listed(number) => "Puzzle {number} of {puzzles.all.size}"
-          :fresh(_) => "All puzzles"
+          some(:listed(number)) => "Puzzle {number} of {puzzles.all.size}"
+          else => "All puzzles"
         }
       </button>
       <h2>{game.puzzle.title}</h2>
@@ -38,7 +38,7 @@ pub view Brief(on.browse) {
             is_met={floating_air(@foam) == air}
             now="{words.puffs(floating_air(@foam))} afloat"
           >
-            "It must hold {words.puffs(air)}"
+            {words.about_air(air, @wanted.floating.size)}
           </Demand>
         }
         if @wanted.on_wire is some(count) {

@@ -1,5 +1,7 @@
 // Steps and questions for the page tests to share.
-import test_tabs { BrowserTab, TestColor, css, open_blank_tab, wait }
+import test_tabs { BrowserTab, TestColor, becomes_true, css, open_blank_tab, wait }
+import ./address
+import ./draft { Draft }
 import ./paint { reach }
 import ./plan { foam_of }
 import ./point { Point }
@@ -9,8 +11,8 @@ import ./turn { Pop, play }
 import ./walls { Name }
 
 // Frames are slow to paint without a GPU, so the tests ask for few, in a small window.
-pub fn open_game(address: Str = "/", is_phone: Bool = false) -> BrowserTab {
-  tab = open_blank_tab()
+pub fn open_game(address: Str = "/", is_phone: Bool = false, browser: Str = "tab") -> BrowserTab {
+  tab = open_blank_tab(browser: browser)
   if is_phone { tab.add_touch_screen() }
   tab.set_frame_rate(10)
   tab.resize(840, 560)
@@ -26,6 +28,22 @@ pub fn open_still_game(number: Int, is_phone: Bool = false) -> BrowserTab {
   wait(500ms)
   tab
 }
+
+// The same for any address. It waits until the page has stopped thinking.
+pub fn open_still(address: Str, is_phone: Bool = false, browser: Str = "tab") -> BrowserTab {
+  tab = open_game(is_phone: is_phone, browser: browser)
+  tab.set_reduced_motion(true)
+  tab.visit(address)
+  let_it_think(tab)
+  tab
+}
+
+pub fn let_it_think(tab: BrowserTab) {
+  expect becomes_true(10s, () => not tab.is_visible("Thinking…"))
+  wait(200ms)
+}
+
+pub fn address_of(draft: Draft) -> Text { "/{address.of_made(draft)}" }
 
 // Begins a turn from the keyboard. `pair` is two letters, such as "AB".
 pub fn begin_pop(tab: BrowserTab, pair: Str) {

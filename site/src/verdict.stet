@@ -1,5 +1,6 @@
 // Works out the par of a puzzle that a player has made. It works a little at a time, so that a page
 // can go on drawing while it thinks.
+import ./draft { Draft }
 import ./foam { Foam }
 import ./goal { Goal }
 import ./turn { Pop, possible_pops, rehearse }
@@ -36,38 +37,56 @@ pub spec fn is_true_of(verdict: Verdict, foam: Foam, goal: Goal) -> Bool {
 
 // It looks for wins of one pop, then of two, and so on, trying each first pop in turn.
 pub type Trial {
-  pub readonly foam: Foam,
-  pub readonly goal: Goal,
+  draft: Draft,
   pops: Int = 1,
   tried: Int = 0,
   winning: Int = 0,
+  verdict: Verdict? = none,
 }
-  claim 1 <= @pops <= 3 and 0 <= @tried <= possible_pops(@foam).size
-  claim every fewer in 1..@pops { not wins_in(@foam, @goal, fewer) }
-  claim @winning == winners(@foam, @goal, possible_pops(@foam)[..@tried], @pops)
+  claim 1 <= @pops <= 3 and 0 <= @tried <= possible_pops(@draft.foam).size
+  claim every fewer in 1..@pops { not wins_in(@draft.foam, @draft.goal(), fewer) }
+  claim @winning == winners(@draft.foam, @draft.goal(), possible_pops(@draft.foam)[..@tried], @pops)
+  claim if @verdict is some(found) { is_true_of(found, @draft.foam, @draft.goal()) }
 
-pub fn Trial.new(take foam: Foam, take goal: Goal) -> Trial { Trial { foam, goal } }
+pub fn Trial.new(take draft: Draft) -> Trial { Trial { draft } }
 
-// Plays a thousand turns or so. It returns none while there's more to try.
-pub fn Trial.advance(edit self) -> Verdict? {
-  claim identical(@foam, old @foam) and @goal == old @goal
-  claim if result is some(verdict) { is_true_of(verdict, @foam, @goal) }
+// A title makes no difference to a verdict.
+pub fn Trial.is_about(self, draft: Draft) -> Bool {
+  @draft.cells == draft.cells and @draft.wish == draft.wish
+}
 
-  if @goal.is_met_by(@foam) { return :already_met }
-  firsts = possible_pops(@foam)
+// It's none while there's more to try, and for any other draft.
+pub fn Trial.verdict_on(self, draft: Draft) -> Verdict? {
+  claim if result is some(verdict) { is_true_of(verdict, draft.foam, draft.goal()) }
+
+  if @is_about(draft) { @verdict } else { none }
+}
+
+// Plays a thousand turns or so.
+pub fn Trial.advance(edit self) {
+  (foam, goal) = (copy @draft.foam, @draft.goal())
+  if goal.is_met_by(foam) {
+    @verdict = :already_met
+    return
+  }
+
+  firsts = possible_pops(foam)
   while @tried < firsts.size {
-    if can_win(rehearse(@foam, firsts[@tried]).0, @goal, @pops - 1) { @winning += 1 }
+    if can_win(rehearse(foam, firsts[@tried]).0, goal, @pops - 1) { @winning += 1 }
     @tried += 1
 
     // The longest lines that follow one first pop are as many as all the shorter ones.
-    if @pops == highest_par { return none }
+    if @pops == highest_par { return }
   }
 
-  if @winning > 0 { return :par(@pops, firsts.size, @winning) }
-  if @pops == highest_par { return :out_of_reach }
-  @pops += 1
-  @tried = 0
-  none
+  if @winning > 0 {
+    @verdict = :par(@pops, firsts.size, @winning)
+  } else if @pops == highest_par {
+    @verdict = :out_of_reach
+  } else {
+    @pops += 1
+    @tried = 0
+  }
 }
 
 fn can_win(foam: Foam, goal: Goal, pops: Int) -> Bool {

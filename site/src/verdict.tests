@@ -1,13 +1,13 @@
 import random
-import ./draft { Draft }
 import ./edits { Edit, draft_from, edited, random_draft }
 import ./model { Model }
 import ./puzzles
 
 fn verdict_on(draft: Draft) -> Verdict {
-  var trial = Trial(draft.foam, draft.goal())
+  var trial = Trial(draft)
   loop {
-    if trial.advance() is some(verdict) { return verdict }
+    trial.advance()
+    if trial.verdict_on(draft) is some(verdict) { return verdict }
   }
 }
 
@@ -66,4 +66,13 @@ test "a random draft has the verdict that the model finds" {
     }
     none => :out_of_reach
   }
+}
+
+test "a trial's verdict is for its own foam and goal, under any title" {
+  var trial = Trial(draft_from(1))
+  expect trial.verdict_on(draft_from(1)) is none
+  trial.advance()
+  expect trial.verdict_on(draft_from(1, [:set_title("Other")])) == :par(1, 10, 5)
+  expect trial.verdict_on(draft_from(1, [:set_air('A', 8)])) is none
+  expect trial.verdict_on(draft_from(1, [:set_goal(Goal { floating: [3] })])) is none
 }

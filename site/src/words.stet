@@ -19,6 +19,10 @@ pub fn about_floating(counts: [Int]) -> Text {
   "{bubbles}, with {listed_sides(counts)}"
 }
 
+pub fn about_air(air: Int, floating: Int) -> Text {
+  if floating == 1 { "It must hold {puffs(air)}" } else { "They must hold {puffs(air)} between them" }
+}
+
 // Their sides matter only once the right number of bubbles are floating.
 pub fn about_progress(counts: [Int], wanted: Int) -> Text {
   if counts.is_empty() { return "no floating bubbles" }
