@@ -86,11 +86,13 @@ dialog h2 { flex: 1; font-size: 1.9rem }
     padding: 0.25rem 0.75rem;
   }
 
+  .game.made { --rest: 21.5rem }
+
   .stage {
     position: relative;
     top: 0;
     justify-self: center;
-    width: min(100%, max(18rem, 100dvh - 19rem));
+    width: min(100%, max(18rem, 100dvh - var(--rest, 19rem)));
     height: auto;
   }
 }

@@ -16,7 +16,11 @@ view Page() {
   var is_picking = false
   var is_reading_rules = false
 
-  <main class="game dark" on.keydown={if game.source is not none { keys.press(event) }}>
+  <main
+    class="game dark"
+    class.made={game.source is some(:made(_, _))}
+    on.keydown={if game.source is not none { keys.press(event) }}
+  >
     <header class="masthead">
       <h1>"Foam " <em>"in a"</em> " Wire Frame"</h1>
       <button

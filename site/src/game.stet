@@ -28,8 +28,8 @@ pub live source: Source? = match address.requested {
   :nothing | :unreadable => :listed(@landing)
 }
 
-pub live is_bad_address =
-  address.requested is :unreadable or (address.requested is :candidate(_) and @source is some(:listed(_)))
+pub live is_bad_address = address.requested is :unreadable
+  or (address.requested is :candidate(_) and @source is some(:listed(_)))
 
 pub var puzzle = puzzles.all[0]
 pub var pops = 0

@@ -8,8 +8,11 @@ live subject: Draft? = if address.requested is :candidate(draft) { draft } else 
 var trial: Trial? = none
 
 // It's none until it's known.
-pub live verdict: Verdict? =
-  if @trial is some(trial) and @subject is some(draft) { trial.verdict_on(draft) } else { none }
+pub live verdict: Verdict? = if @trial is some(trial) and @subject is some(draft) {
+  trial.verdict_on(draft)
+} else {
+  none
+}
 
 task think {
   restart on @subject

@@ -1,5 +1,6 @@
-// A first drawing for a foam of any shape. Where bubbles are nested, layout.stet would draw the inner
-// ones too small to relax. This cuts each bubble into a fan of triangles, and evens those out.
+// A first drawing for a foam of any shape. Where bubbles are nested, layout.stet would draw the
+// inner ones too small to relax. This cuts each bubble into a fan of triangles, and evens those
+// out.
 import ./curve { Bead, Curve }
 import ./layout { places_on_wire }
 import ./point { Point }
@@ -13,8 +14,13 @@ const tautness = 5.0
 // A corner of some triangles.
 type Peg = junction(Int) | middle(wall: Int) | heart(Name)
 
-// Pegs go by number. A peg's fan has the far side of each of its triangles, with the peg on the left.
-data Net { numbers: Map<Peg, Int> = Map(), fans: List<List<(Int, Int)>> = [], places: List<Point> = [] }
+// Pegs go by number. A peg's fan has the far side of each of its triangles, with the peg on the
+// left.
+data Net {
+  numbers: Map<Peg, Int> = Map(),
+  fans: List<List<(Int, Int)>> = [],
+  places: List<Point> = [],
+}
 
 pub fn lay_out(walls: [Wall]) -> List<Curve> {
   var net = Net {}
@@ -31,7 +37,10 @@ pub fn lay_out(walls: [Wall]) -> List<Curve> {
 
   walls.map(wall => {
     (from, to) = (net.place_of(:junction(wall.from)), net.place_of(:junction(wall.to)))
-    if not wall.is_film() { return Curve.along_wire(wall, Bead { at: from }, Bead { at: to }) }
+    if not wall.is_film() {
+      return Curve.along_wire(wall, Bead { at: from }, Bead { at: to })
+    }
+
     middle = net.place_of(:middle(wall.id))
     onward = Curve.straight(wall, middle, to)
     Curve { wall, beads: Curve.straight(wall, from, middle).beads + onward.beads[1..] }
@@ -46,7 +55,9 @@ fn Net.number(edit self, peg: Peg, start: Point = Point {}) -> ignorable Int {
   @places.size - 1
 }
 
-fn Net.place_of(self, peg: Peg) -> Point { @places[@numbers.get(peg) else panic("a peg is missing")] }
+fn Net.place_of(self, peg: Peg) -> Point {
+  @places[@numbers.get(peg) else panic("a peg is missing")]
+}
 
 fn Net.pin_wire(edit self, walls: [Wall]) {
   for junction, at in places_on_wire(walls) { @number(:junction(junction), start: at) }
@@ -66,7 +77,9 @@ fn Net.add_wall(edit self, wall: Wall) {
 
 fn Net.add_triangle(edit self, pegs: [Peg]) {
   corners = pegs.map(peg => @number(peg))
-  for i, corner in corners { @fans[corner].push((corners[(i + 1) % 3], corners[(i + 2) % 3])) }
+  for i, corner in corners {
+    @fans[corner].push((corners[(i + 1) % 3], corners[(i + 2) % 3]))
+  }
 }
 
 // Each triangle presses on the peg, and the harder the smaller it is. This is a damped step of

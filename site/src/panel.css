@@ -57,3 +57,30 @@ button:not(.primary):hover:enabled { background: var(--glass-edge) }
   .tally { margin: 0 }
   .tally div { flex: auto }
 }
+
+/* A made puzzle may have a long title with no spaces, a goal of three parts and a longer preview. */
+.made h2 {
+  max-height: 3.3em;
+  overflow: hidden;
+  font-size: 1.75rem;
+  white-space: pre-wrap;
+  overflow-wrap: anywhere;
+}
+
+@media (max-width: 56rem), (orientation: portrait), (max-height: 48rem) {
+  .brief.made { gap: 0.25rem; margin-block: 0 0.25rem }
+  .made header { display: flex; flex-direction: row-reverse; align-items: center; gap: 0.5rem }
+  .made h2 { flex: 1; font-size: 1rem }
+}
+
+@media (max-width: 56rem), (orientation: portrait), (max-height: 39rem) {
+  .made .goal :global(.emblems) { display: none }
+  .made .goal ul { gap: 0.15rem; font-size: 0.8rem }
+  .made .goal li { line-height: 1.2 }
+  .made .goal small { font-size: 0.75rem }
+}
+
+@media (max-height: 28rem) {
+  .made h2 { font-size: 0.9rem }
+  .made .goal ul { font-size: 0.75rem }
+}

@@ -13,7 +13,7 @@ pub view Brief(on.browse) {
   live foam = scene.drawing.foam
   live wanted = game.puzzle.goal
 
-  <section class="brief" aria-label="Goal">
+  <section class="brief" class.made={game.source is some(:made(_, _))} aria-label="Goal">
     <header>
       <button class="browse" aria-haspopup="dialog" on.click={on.browse()}>
         <Icon name={icons.layout_grid}/>

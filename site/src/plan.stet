@@ -80,8 +80,9 @@ pub fn walls_of(cells: [Cell]) -> List<Wall> {
 
 pub fn foam_of(text: Str) -> Foam { build(read(text)) }
 
-// Stretches a new film across a bubble, which is a pop in reverse. It runs from one side to the side
-// that's `span` further round. The bubble keeps that part, and the rest goes to `child`, with no air.
+// Stretches a new film across a bubble, which is a pop in reverse. It runs from one side to the
+// side that's `span` further round. The bubble keeps that part, and the rest goes to `child`, with
+// no air.
 pub fn divide(edit cells: List<Cell>, at: Int, first_side: Int, span: Int, child: Name) {
   (parent, size) = (cells[at].name, cells[at].ring.size)
   ring = List.filled_by(size, i => cells[at].ring[(first_side + i) % size])

@@ -83,6 +83,13 @@ pub fn still_drawing(number: Int, pairs: Str) -> Sketch {
   drawing
 }
 
+// What a still page shows of a draft that it has just opened.
+pub fn still_draft(draft: Draft) -> Sketch {
+  var drawing = Sketch.made(draft.foam)
+  for _ in 0..60 { drawing.smooth(5) }
+  drawing
+}
+
 pub fn middle_of_film(drawing: Sketch, a: Name, b: Name) -> Point {
   film = drawing.curves.first_where(curve => curve.wall.parts(a, b)) else panic("they don't touch")
   film.middle()

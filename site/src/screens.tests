@@ -1,7 +1,9 @@
 // What's in view on screens of each size, with no scrolling.
 import test_tabs { BoundingBox, BrowserTab, css, wait }
+import ./link { zoes_draft }
 import ./player {
-  message, middle_of_film, open_still_game, pop, settled, still_drawing, tally, tap_at,
+  address_of, open_still, still_draft, message, middle_of_film, open_still_game, pop, settled,
+  still_drawing, tally, tap_at,
 }
 import ./puzzles
 
@@ -96,6 +98,53 @@ test "each puzzle's ring, goal and tip are in view on the smallest phone, held e
     for (width, height) in [(360, 640), (640, 360)] {
       tab.resize(width, height)
       expect (number, width, cut_off(tab, width, height)) == (number, width, [])
+    }
+  }
+}
+
+test "a made puzzle's ring, its goal of three parts and its tip are in view on the smallest phone" {
+  set_time_limit(120s)
+  (width, height) = each((360, 640), (640, 360))
+  tab = open_still(address_of(zoes_draft()), is_phone: true)
+  tab.resize(width, height)
+  expect tab.count(css(".goal li")) == 3 and cut_off(tab, width, height) == []
+}
+
+// No random draft in twenty thousand had a longer preview than this one's A and I.
+const wordiest = "3-4-4.36.3.A30_CDBILMKJH-B1_ADwCHI-C30_DAHBwGFE-D1_wBACE-E1_wDCF-F3_wECG-G1_CwF-"
+  + "H3_JIBCA-I4_ABHJKL-J3_IHAK-K1_IJAML-L1_AIKM-M1_KAL"
+
+test "on every screen, so are the widest title, the longest goal and the longest preview" {
+  set_time_limit(300s)
+  draft = link.read("{"W".repeat(24)}.{wordiest}") else panic("it isn't a draft")
+  tab = open_still(address_of(draft), is_phone: each(true, false))
+  var rings = List<BoundingBox>()
+  for (width, height) in screens() {
+    tab.resize(width, height)
+    rings.push(tab.bounding_box(css("canvas")))
+  }
+
+  tap_at(tab, middle_of_film(still_draft(draft), 'A', 'I'))
+  expect message(tab).contains("B, D, E, G, J, K, L and M would vanish. Then the rest")
+  for i, (width, height) in screens() {
+    tab.resize(width, height)
+    expect (width, height, cut_off(tab, width, height)) == (width, height, [])
+    expect (width, height, tab.bounding_box(css("canvas"))) == (width, height, rings[i])
+    expect not tab.overflows_horizontally(css("html"))
+  }
+}
+
+test "after a bad address, the message is in view whichever puzzle is the first unsolved" {
+  set_time_limit(300s)
+  tab = open_still("/?puzzle=99", is_phone: true)
+  for solved in 0..puzzles.all.size {
+    scores = puzzles.all[..solved].map(puzzle => "\"{puzzle.title}\":9").join(",")
+    tab.store(:local, "scores", "\{\"fewest_pops\":\{{scores}}}")
+    tab.reload()
+    expect message(tab) == "That address isn't a puzzle. {puzzles.all[solved].tip}"
+    for (width, height) in [(360, 640), (640, 360)] {
+      tab.resize(width, height)
+      expect (solved, width, cut_off(tab, width, height)) == (solved, width, [])
     }
   }
 }

@@ -20,7 +20,11 @@ pub fn about_floating(counts: [Int]) -> Text {
 }
 
 pub fn about_air(air: Int, floating: Int) -> Text {
-  if floating == 1 { "It must hold {puffs(air)}" } else { "They must hold {puffs(air)} between them" }
+  if floating == 1 {
+    "It must hold {puffs(air)}"
+  } else {
+    "They must hold {puffs(air)} between them"
+  }
 }
 
 // Their sides matter only once the right number of bubbles are floating.
