@@ -87,6 +87,7 @@ dialog h2 { flex: 1; font-size: 1.9rem }
   }
 
   .game.made { --rest: 21.5rem }
+  .game.workshop { --rest: 21.25rem }
 
   .stage {
     position: relative;

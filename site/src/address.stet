@@ -9,23 +9,31 @@ import ./puzzles { Puzzle }
 pub type Source = listed(number: Int) | fresh(seed: Int) | made(draft: Draft, par: Int)
 
 // A made puzzle is only a `candidate` until its par has been worked out.
-pub type Request = nothing | puzzle(Source) | candidate(Draft) | unreadable
+pub type Request = nothing | puzzle(Source) | candidate(Draft) | workshop(Draft) | unreadable
 
 const seeds = 100_000
 
-pub live requested = request_in(router.query("puzzle"), router.query("foam"), router.query("made"))
+pub live requested = request_in(
+  router.query("puzzle"),
+  router.query("foam"),
+  router.query("made"),
+  router.query("draft"),
+)
 
-fn request_in(puzzle: Text?, foam: Text?, made: Text?) -> Request {
+fn request_in(puzzle: Text?, foam: Text?, made: Text?, draft: Text?) -> Request {
   if puzzle?.to_int() is some(number) and 1 <= number <= puzzles.all.size {
     return :puzzle(:listed(number))
   }
 
   if foam?.to_int() is some(seed) and 0 <= seed < seeds { return :puzzle(:fresh(seed)) }
   if made is some(text) { return :candidate(link.read(text) else return :unreadable) }
+  if draft is some(text) { return :workshop(link.read(text) else return :unreadable) }
   if puzzle is none and foam is none { :nothing } else { :unreadable }
 }
 
 pub fn of_made(draft: Draft) -> Href { "?made={link.write(draft)}" }
+
+pub fn of_workshop(draft: Draft) -> Href { "?draft={link.write(draft)}" }
 
 pub fn Source.puzzle(self) -> Puzzle {
   match self {

@@ -1,8 +1,12 @@
-// Finds the film that the player means.
+// Finds the film or the bubble that the player means.
 import ./curve { Curve }
+import ./forecast { Forecast }
+import ./paint { overlay_for }
 import ./point { Point }
 import ./sketch { Sketch }
 import ./turn { Pop, can_pop, pop_of }
+import ./rect { Rect }
+import ./walls { Name }
 
 // A film this near the pointer counts as pointed at. It's about a fingertip on a phone.
 const pointer_reach = 0.12
@@ -13,6 +17,16 @@ pub fn pop_near(drawing: Sketch, at: Point) -> Pop? {
   films = drawing.curves.filter(it => it.wall.is_film())
   nearest = try films.min_by(film => distance(film, at))
   if distance(nearest, at) <= pointer_reach { pop_of(nearest.wall) } else { none }
+}
+
+// A label that overhangs counts as part of its own bubble. `width` is the canvas's, in pixels.
+pub fn bubble_at(drawing: Sketch, at: Point, width: Int) -> Name? {
+  outlook = Forecast(drawing.foam, none)
+  bubbles = drawing.foam.bubbles().map(name => (drawing.shape_of(name), outlook.label_for(name)))
+  plates = overlay_for(bubbles, drawing.curves, outlook, width).plates
+  spot = Rect.around([at], 0.0)
+  labeled = plates.find_where(plate => plate.rect.way_off(spot) is not none)
+  plates[labeled else try plates.find_where(plate => plate.shape.covers(at))].label.name
 }
 
 fn distance(film: Curve, at: Point) -> F64 {

@@ -1,6 +1,8 @@
 // The page: the foam, with its goal and controls beside it.
 import icons { Icon }
 import widgets/tooltips
+import ./bench { Bench, Heading }
+import ./bench_stage { BenchStage }
 import ./game
 import ./help { Help }
 import ./ink { CanvasLettering, Lettering }
@@ -9,6 +11,7 @@ import ./panel { Brief, Controls }
 import ./picker { Picker }
 import ./sound
 import ./stage { Stage }
+import ./workshop
 
 with Lettering = CanvasLettering {}
 
@@ -18,6 +21,7 @@ view Page() {
 
   <main
     class="game dark"
+    class.workshop={workshop.draft is not none}
     class.made={game.source is some(:made(_, _))}
     on.keydown={if game.source is not none { keys.press(event) }}
   >
@@ -41,7 +45,11 @@ view Page() {
         <Icon name={icons.circle_question_mark}/>
       </button>
     </header>
-    if game.source is none {
+    if workshop.draft is some(draft) {
+      <Heading draft={draft} on.browse={@is_picking = true}/>
+      <div class="stage"><BenchStage/></div>
+      <Bench draft={draft}/>
+    } else if game.source is none {
       <p class="stage waiting" role="status">"Thinking…"</p>
     } else {
       <Brief on.browse={@is_picking = true}/>

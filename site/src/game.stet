@@ -25,6 +25,7 @@ pub live source: Source? = match address.requested {
     some(_) => :listed(@landing)
     none => none
   }
+  :workshop(_) => none
   :nothing | :unreadable => :listed(@landing)
 }
 
@@ -59,7 +60,7 @@ pub live phase: Phase = if scene.act_out.running {
 pub live is_ready = @phase is :choosing | :lost
 
 // Once a turn has been acted out, the player sees the very foam that the goal is judged on.
-tested claim if not scene.act_out.running { scene.drawing.foam == @foam }
+tested claim if @source is not none and not scene.act_out.running { scene.drawing.foam == @foam }
 
 task follow_address {
   restart on @source

@@ -3,7 +3,11 @@ import ./address
 import ./draft { Draft }
 import ./verdict { Trial, Verdict }
 
-live subject: Draft? = if address.requested is :candidate(draft) { draft } else { none }
+live subject: Draft? = if address.requested is :candidate(draft) | :workshop(draft) {
+  draft
+} else {
+  none
+}
 
 var trial: Trial? = none
 

@@ -22,6 +22,7 @@ pub type Refusal =
   | not_a_foam
   | too_small_to_split(bubble: Name)
   | no_such_part
+  | not_a_number
   | bad_floating
   | bad_goal_air
   | bad_on_wire

@@ -5,19 +5,23 @@ import ./forecast { Forecast, Label }
 import ./ink { Pen }
 import ./overlay { Overlay }
 import ./paint_foam { paint_bubble, paint_film, paint_wire }
-import ./paint_marks { paint_arrow, paint_chosen_film, paint_hinted_film, paint_label, paint_plate }
+import ./paint_marks {
+  paint_arrow, paint_chosen_bubble, paint_chosen_film, paint_hinted_film, paint_label, paint_plate,
+}
 import ./paint_sparks { paint_spark }
 import ./plates { Plate }
 import ./sparks { Spark }
 import ./shape { Shape }
 import ./sketch { Sketch }
 import ./turn { Pop, can_pop, pop_of }
+import ./walls { Name }
 
 // The canvas shows this far from the center each way, which leaves a margin round the wire.
 pub const reach = 1.08
 
-// The pop that the player is thinking of, and the one that a hint suggests.
-pub data Marks { aim: Pop?, hint: Pop? }
+// The pop that the player is thinking of, and the one that a hint suggests. In the workshop, it's
+// the bubble that's chosen.
+pub data Marks { aim: Pop? = none, hint: Pop? = none, bubble: Name? = none }
 
 pub fn paint(pen: Pen, drawing: Sketch, marks: Marks, flying: [Spark], seconds: F64) {
   clear(pen)
@@ -28,6 +32,9 @@ pub fn paint(pen: Pen, drawing: Sketch, marks: Marks, flying: [Spark], seconds: 
 
   paint_films(pen, drawing, outlook.pop, marks.hint)
   paint_wire(pen)
+  if marks.bubble is some(name) and drawing.foam.air.has(name) {
+    paint_chosen_bubble(pen, drawing.shape_of(name))
+  }
 
   overlay = overlay_for(bubbles, drawing.curves, outlook, pen.canvas.client_width)
   for arrow in overlay.arrows { paint_arrow(pen, arrow) }

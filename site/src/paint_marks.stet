@@ -6,6 +6,7 @@ import ./curve { Curve }
 import ./ink { Lettering, Pen, stroke, trace_line }
 import ./plates { Plate }
 import ./rect { Rect }
+import ./shape { Shape }
 
 const gaining = "#a6ffcf"
 const losing = "#ffd479"
@@ -53,6 +54,13 @@ pub fn paint_chosen_film(pen: Pen, film: Curve) {
   pen.set_line_dash([0.014, 0.026])
   stroke(pen, "#ffd479", 0.013)
   pen.set_line_dash(List<F64>())
+}
+
+pub fn paint_chosen_bubble(pen: Pen, shape: Shape) {
+  trace_line(pen, shape.outline)
+  pen.close_path()
+  stroke(pen, "rgb(255 212 121 / 0.35)", 0.05)
+  stroke(pen, "#ffd479", 0.018)
 }
 
 pub fn paint_hinted_film(pen: Pen, film: Curve) {

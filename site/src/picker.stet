@@ -6,6 +6,7 @@ import ./emblems { Emblems, Stars }
 import ./game
 import ./progress { stars_of }
 import ./puzzles
+import ./workshop
 
 pub view Picker(on.close) {
   <dialog.Dialog class="picker" aria-label="Choose a puzzle" on.close={on.close()}>
@@ -30,6 +31,14 @@ pub view Picker(on.close) {
       }
     </nav>
     <footer>
+      <button
+        on.click={
+          workshop.open(game.puzzle)
+          on.close()
+        }
+      >
+        <Icon name={icons.pencil}/>"Make your own"
+      </button>
       <button
         class="primary"
         on.click={

@@ -47,6 +47,11 @@ fn heart_near(outline: [Point], y: F64) -> Point {
 // The distance from the heart to the nearest wall.
 pub fn Shape.inner_radius(self) -> F64 { @outline.map(at => at.distance_to(@heart)).min() else 0.0 }
 
+// A ray from a point that's inside crosses the outline an odd number of times.
+pub fn Shape.covers(self, at: Point) -> Bool {
+  crossings_at(@outline, at.y).count(x => x > at.x) % 2 == 1
+}
+
 // The oval that best fits the outline, from how its points spread about their average.
 pub fn Shape.oval(self) -> Oval {
   count = F64(@outline.size)
@@ -90,6 +95,14 @@ fn outline_of(curves: [Curve], bubble: Name) -> List<Point> {
 // The middle of the widest span at this height. A crescent's center lies outside it, but this spot
 // never does.
 fn widest_spot(outline: [Point], y: F64) -> Point {
+  crossings = crossings_at(outline, y)
+  spans = List.filled_by(crossings.size / 2, i => (crossings[2 * i], crossings[2 * i + 1]))
+  (left, right) = spans.max_by(((from, to)) => to - from) else return outline[0]
+  Point { x: (left + right) / 2.0, y }
+}
+
+// Where the outline crosses this height, from left to right.
+fn crossings_at(outline: [Point], y: F64) -> List<F64> {
   var crossings = List<F64>()
   for i, from in outline {
     to = outline[(i + 1) % outline.size]
@@ -99,9 +112,7 @@ fn widest_spot(outline: [Point], y: F64) -> Point {
   }
 
   crossings.sort()
-  spans = List.filled_by(crossings.size / 2, i => (crossings[2 * i], crossings[2 * i + 1]))
-  (left, right) = spans.max_by(((from, to)) => to - from) else return outline[0]
-  Point { x: (left + right) / 2.0, y }
+  crossings
 }
 
 // A step away from the nearest walls, which is too short to reach any other.

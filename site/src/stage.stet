@@ -18,7 +18,7 @@ pub view Stage() {
 
   <canvas
     role="presentation"
-    on.mount={await animate(element)}
+    on.mount={await animate(element, () => @marks, () => hover_again())}
     class.aiming={game.aim is some(pop) and can_pop(@foam, pop)}
     on.pointermove={if not event.touch { hover(place_of(event)) }}
     on.pointerleave={if not event.touch { game.drop_aim() }}
@@ -27,9 +27,7 @@ pub view Stage() {
   ></canvas>
 
   // These give a screen reader what the canvas shows.
-  <ul class="sr-only" id="bubbles" aria-label="Bubbles">
-    for bubble in @foam.bubbles() { <li>{words.about_bubble(@foam, bubble)}</li> }
-  </ul>
+  <Bubbles/>
   <div
     class="sr-only"
     id="films"
@@ -47,7 +45,19 @@ pub view Stage() {
   </div>
 }
 
+pub view Bubbles() {
+  live foam = scene.drawing.foam
+
+  <ul class="sr-only" id="bubbles" aria-label="Bubbles">
+    for bubble in @foam.bubbles() { <li>{words.about_bubble(@foam, bubble)}</li> }
+  </ul>
+}
+
 fn hover(at: Point) { game.aim_at(pop_near(scene.drawing, at), :mouse(at)) }
+
+fn hover_again() {
+  if game.aimer is some(:mouse(at)) { hover(at) }
+}
 
 // A finger can't hover, so its first tap on a film only aims.
 fn choose(at: Point, is_finger: Bool) {
@@ -63,28 +73,30 @@ fn pop_aim(event: KeyEvent) {
   if game.aim is some(pop) { game.pop(pop) }
 }
 
-fn place_of(event: PointerEvent) -> Point {
+pub fn place_of(event: PointerEvent) -> Point {
   Point { x: event.x / event.width - 0.5, y: event.y / event.height - 0.5 } * (2.0 * reach)
 }
 
-fn animate(canvas: HTMLCanvasElement) {
+pub fn animate(canvas: HTMLCanvasElement, marks_now: fn() -> Marks, aim_again: fn()) {
   pen = canvas.get_context("2d") else return
-  var last_frame = await Window.next_frame(), last_marks = @marks
+  var last_frame = await Window.next_frame(), last_marks = marks_now()
   loop {
     now = await Window.next_frame()
-    is_stale = sharpen(canvas) or scene.is_moving or @marks != last_marks
+    is_stale = sharpen(canvas) or scene.is_moving or marks_now() != last_marks
 
     if scene.is_moving {
       // A hidden tab gets no frames, so a long gap counts as a short one.
       scene.advance(min(now - last_frame, 100.0) / 1000.0)
 
       // Another film may have drifted under the mouse.
-      if game.aimer is some(:mouse(at)) { hover(at) }
+      aim_again()
     }
 
-    if is_stale { paint(pen, scene.drawing, @marks, scene.flying, scene.clock) }
+    if is_stale {
+      paint(pen, scene.drawing, marks_now(), scene.flying, scene.clock)
+    }
 
-    last_marks = @marks
+    last_marks = marks_now()
     last_frame = now
   }
 }

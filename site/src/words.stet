@@ -1,6 +1,9 @@
 // The sentences that the page says about a foam.
 import ./foam { Foam }
+import ./goal { Goal }
+import ./limits { Refusal }
 import ./turn { Event, Pop }
+import ./verdict { Verdict }
 import ./walls { Name }
 
 pub fn puffs(count: Int) -> Text { count.with_noun("puff", "puffs") }
@@ -62,6 +65,41 @@ pub fn about_turn(events: [Event]) -> Text {
   leaking = if leaked == 0 { "nothing" } else { puffs(leaked) }
   vanishing = if gone.is_empty() { "" } else { " {listed(gone)} vanished." }
   "{joined}, and {leaking} leaked.{vanishing}"
+}
+
+pub fn about_goal(goal: Goal) -> Text {
+  air = if goal.air is some(count) { ", {puffs(count)}" } else { "" }
+  on_wire = if goal.on_wire is some(count) { ", and {count} on the wire" } else { "" }
+  "Goal: {about_floating(goal.floating)}{air}{on_wire}."
+}
+
+pub fn about_verdict(known: Verdict?) -> Text {
+  match known {
+    some(:already_met) => "The goal is already met."
+    some(:par(par, first_pops, winning)) =>
+      "Par is {par}. Of {first_pops} first pops, {winning} can reach it."
+    some(:out_of_reach) => "There's no way to the goal in {verdict.highest_par} pops or fewer."
+    none => "Thinking…"
+  }
+}
+
+pub fn about_refusal(reason: Refusal) -> Text {
+  match reason {
+    :too_few_bubbles => "That would leave three bubbles, and a foam needs at least four."
+    :too_many_bubbles => "That would make 14 bubbles, and a foam can have 13 at most."
+    :bad_air(bubble, air) => "{bubble} would have {puffs(air)}, and a bubble holds 1 to 30."
+    :not_a_number => "A bubble holds a whole number of puffs, from 1 to 30."
+    :two_stretches(bubble) => "{bubble} would have two stretches of wire, and can have only one."
+    :too_few_sides(bubble) => "{bubble} would have two sides, and a bubble needs at least three."
+    :several_films(a, b) => "{min(a, b)} and {max(a, b)} would share more than one film."
+    :too_small_to_split(bubble) => "{bubble} has just 1 puff, so one of its parts would have none."
+    :no_such_part => "Those aren't two sides of one bubble."
+    :not_a_foam => "Those walls wouldn't fit together."
+    :bad_floating => "A goal has one to three floating bubbles, of 2 to 12 sides each."
+    :bad_goal_air => "A goal can ask for 1 to 390 puffs. Leave it blank for any."
+    :bad_on_wire => "A goal can ask for 2 to 12 bubbles on the wire."
+    :bad_title => "A title has 1 to 24 characters."
+  }
 }
 
 fn listed(items: [Text]) -> Text {

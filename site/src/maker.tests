@@ -1,0 +1,48 @@
+// Steps and questions for the workshop's page tests to share.
+import test_tabs { BrowserTab, css }
+import ./player { let_it_think, open_still_game }
+
+// The workshop, as it opens from a listed puzzle, with less motion.
+pub fn open_workshop(number: Int, is_phone: Bool = false) -> BrowserTab {
+  tab = open_still_game(number, is_phone: is_phone)
+  make_your_own(tab)
+  tab
+}
+
+pub fn make_your_own(tab: BrowserTab) {
+  tab.click(css(".browse"))
+  tab.click("Make your own")
+  let_it_think(tab)
+}
+
+pub fn verdict_now(tab: BrowserTab) -> Text { tab.texts(css(".verdict")).join("") }
+
+// It waits until the page knows.
+pub fn verdict(tab: BrowserTab) -> Text {
+  let_it_think(tab)
+  verdict_now(tab)
+}
+
+pub fn notice(tab: BrowserTab) -> Text { tab.texts(css(".notice")).join("") }
+
+pub fn enter(tab: BrowserTab, field: Str, text: Str) {
+  tab.type(field, text)
+  tab.press("enter")
+}
+
+pub fn set_air(tab: BrowserTab, bubble: Str, puffs: Str) {
+  tab.click("Air")
+  tab.type("Bubble", bubble)
+  enter(tab, "Puffs", puffs)
+}
+
+pub fn ask_for_sides(tab: BrowserTab, counts: [Int]) {
+  tab.click("Goal")
+  tab.type("Floating bubbles", "{counts.size}")
+  for i, sides in counts { tab.type("Sides of floating bubble {i + 1}", "{sides}") }
+}
+
+pub fn can_share(tab: BrowserTab) -> Bool {
+  expect tab.is_enabled("Play") == tab.is_enabled("Copy link")
+  tab.is_enabled("Play")
+}

@@ -1,0 +1,117 @@
+// The draft that's being edited, and the maker's moves. The draft lives in the page's address, so a
+// reload keeps it and Back returns to it.
+import browser
+import router
+import extra/undo
+import ./address
+import ./draft { Draft }
+import ./edits { Edit, edited }
+import ./judge
+import ./limits { Refusal }
+import ./puzzles { Puzzle }
+import ./scene
+import ./sketch { Sketch }
+import ./walls { Name }
+
+pub table Tool | label: Str {
+  air          | "Air"
+  goal         | "Goal"
+}
+
+pub type Notice = refused(Refusal) | copied | not_copied
+
+// It's none outside the workshop.
+pub live draft: Draft? = if address.requested is :workshop(draft) { draft } else { none }
+
+pub var tool = Tool.air
+pub var notice: Notice? = none
+
+// The bubble whose air is being set. An edit may do away with the one that was chosen.
+var chosen: Name = 'A'
+
+pub live bubble: Name = if @draft is some(draft) and not draft.foam.air.has(@chosen) {
+  draft.cells[0].name
+} else {
+  @chosen
+}
+
+// The drafts that led to `latest`, which is the last one that was shown.
+var history = undo.History<Draft>.new(max_steps: 1_000_000)
+var latest: Draft? = none
+
+pub live can_undo = @history.can_undo()
+pub live can_share = judge.verdict is some(:par(_, _, _))
+
+// The maker sees the very foam that's judged and shared.
+tested claim if @draft is some(draft) { scene.drawing.foam == draft.foam }
+
+task follow_address {
+  restart on @draft
+
+  current = @draft else return
+
+  // Only an edit replaces the address.
+  if router.arrival == :replaced {
+    if scene.drawing.foam != current.foam { scene.show(scene.drawing.redrawn(current.foam)) }
+  } else {
+    if @latest != current { @history.clear() }
+    scene.show(Sketch.made(current.foam))
+  }
+
+  @latest = current
+  @notice = none
+}
+
+pub fn open(puzzle: Puzzle) {
+  if @draft is not none { return }
+  @history.clear()
+  @tool = :air
+  @chosen = 'A'
+  router.push(address.of_workshop(Draft.of(puzzle)))
+}
+
+pub fn apply(change: Edit) {
+  before = @draft else return
+  after = edited(before, change) catch reason {
+    refuse(reason)
+    return
+  }
+
+  @notice = none
+  if after == before { return }
+  @history.record(before)
+  router.replace(address.of_workshop(after))
+}
+
+pub fn refuse(reason: Refusal) { @notice = :refused(reason) }
+
+pub fn take_back() {
+  var earlier = copy @draft else return
+  if @history.undo(edit earlier) { router.replace(address.of_workshop(earlier)) }
+}
+
+pub fn pick_up(next: Tool) { @tool = next }
+
+pub fn choose_bubble(name: Name) { @chosen = name }
+
+pub fn add_air(puffs: Int) {
+  current = @draft else return
+  @tool = :air
+  apply(:set_air(@bubble, current.foam.air_in(@bubble) + puffs))
+}
+
+pub fn play() {
+  if @can_share and @draft is some(draft) { router.push(address.of_made(draft)) }
+}
+
+pub action copy_link() {
+  restart if running
+
+  current = @draft else return
+  if not @can_share { return }
+  is_copied =
+    await Clipboard.write("{window.origin}{window.location.pathname}{address.of_made(current)}")
+  if @draft == current {
+    @notice = if is_copied { :copied } else { :not_copied }
+  }
+}
