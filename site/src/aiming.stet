@@ -1,4 +1,4 @@
-// Finds the film or the bubble that the player means.
+// Finds the wall or the bubble that the player means.
 import ./curve { Curve }
 import ./forecast { Forecast }
 import ./paint { overlay_for }
@@ -6,17 +6,19 @@ import ./point { Point }
 import ./sketch { Sketch }
 import ./turn { Pop, can_pop, pop_of }
 import ./rect { Rect }
-import ./walls { Name }
+import ./walls { Name, Wall }
 
 // A film this near the pointer counts as pointed at. It's about a fingertip on a phone.
 const pointer_reach = 0.12
 
-data Target { pop: Pop, at: Point }
+pub data Target<T> { id: T, at: Point }
 
-pub fn pop_near(drawing: Sketch, at: Point) -> Pop? {
-  films = drawing.curves.filter(it => it.wall.is_film())
-  nearest = try films.min_by(film => distance(film, at))
-  if distance(nearest, at) <= pointer_reach { pop_of(nearest.wall) } else { none }
+pub fn pop_near(drawing: Sketch, at: Point) -> Pop? { pop_of(try wall_near(drawing, at)) }
+
+pub fn wall_near(drawing: Sketch, at: Point, with_wire: Bool = false) -> Wall? {
+  curves = drawing.curves.filter(it => with_wire or it.wall.is_film())
+  nearest = try curves.min_by(curve => distance(curve, at))
+  if distance(nearest, at) <= pointer_reach { nearest.wall } else { none }
 }
 
 // A label that overhangs counts as part of its own bubble. `width` is the canvas's, in pixels.
@@ -33,25 +35,30 @@ fn distance(film: Curve, at: Point) -> F64 {
   film.beads.map(bead => bead.at.distance_to(at)).min() else F64.infinity()
 }
 
-// Where an arrow key moves the aim. With no aim yet, it starts at the film nearest the middle.
 pub fn pop_beyond(drawing: Sketch, aim: Pop?, heading: Point) -> Pop? {
-  all = targets(drawing)
-  start = all.first_where(it => aim == it.pop) else return all.min_by(it => it.at.length())?.pop
-  ahead = all.filter(it => (it.at - start.at).dot(heading) > 0.001)
-  ahead.min_by(it => detour(it.at - start.at, heading))?.pop else start.pop
+  step_from(targets(drawing), aim, heading)
 }
 
-// In a crowded spot, the arrows can pass a film by. This goes round all of them in turn.
-pub fn pop_after(drawing: Sketch, aim: Pop?) -> Pop? {
-  all = targets(drawing).sorted_by(it => it.at.angle())
-  at = all.find_where(it => aim == it.pop) else return all.first()?.pop
-  all[(at + 1) % all.size].pop
+pub fn pop_after(drawing: Sketch, aim: Pop?) -> Pop? { step_from(targets(drawing), aim, none) }
+
+// Where an arrow key moves the aim. With no aim yet, it starts at the target nearest the middle. In
+// a crowded spot the arrows can pass one by, so with no heading it goes round all of them in turn.
+pub fn step_from<T: Equal + Copy>(all: [Target<T>], aim: T?, heading: Point?) -> T? {
+  way = heading else return next_round(all.sorted_by(it => it.at.angle()), aim)
+  start = all.first_where(it => aim == it.id) else return all.min_by(it => it.at.length())?.id
+  ahead = all.filter(it => (it.at - start.at).dot(way) > 0.001)
+  ahead.min_by(it => detour(it.at - start.at, way))?.id else start.id
 }
 
-fn targets(drawing: Sketch) -> List<Target> {
+fn next_round<T: Equal + Copy>(all: [Target<T>], aim: T?) -> T? {
+  at = all.find_where(it => aim == it.id) else return all.first()?.id
+  all[(at + 1) % all.size].id
+}
+
+fn targets(drawing: Sketch) -> List<Target<Pop>> {
   drawing.curves
-    .filter_map(film => Target { pop: try pop_of(film.wall), at: film.middle() })
-    .filter(target => can_pop(drawing.foam, target.pop))
+    .filter_map(film => Target { id: try pop_of(film.wall), at: film.middle() })
+    .filter(target => can_pop(drawing.foam, target.id))
 }
 
 // A film that's off to one side counts as further away.

@@ -2,6 +2,7 @@
 import icons { Icon }
 import widgets/tooltips
 import ./bench { Bench, Heading }
+import ./bench_keys
 import ./bench_stage { BenchStage }
 import ./game
 import ./help { Help }
@@ -23,7 +24,7 @@ view Page() {
     class="game dark"
     class.workshop={workshop.draft is not none}
     class.made={game.source is some(:made(_, _))}
-    on.keydown={if game.source is not none { keys.press(event) }}
+    on.keydown={press(event)}
   >
     <header class="masthead">
       <h1>"Foam " <em>"in a"</em> " Wire Frame"</h1>
@@ -60,4 +61,12 @@ view Page() {
     if @is_reading_rules { <Help on.close={@is_reading_rules = false}/> }
     <tooltips.Tooltips/>
   </main>
+}
+
+fn press(event: KeyEvent) {
+  if workshop.draft is not none {
+    bench_keys.press(event)
+  } else if game.source is not none {
+    keys.press(event)
+  }
 }

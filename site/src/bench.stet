@@ -40,6 +40,10 @@ pub view Bench(draft: Draft) {
     <tabs.Panel id="tools" class="tool">
       match workshop.tool {
         :air => <AirFields draft={draft}/>
+        :split => <p class="tip">{split_tip()}</p>
+        :remove => <p class="tip">
+          "Choose a film to remove. Its bubbles join under the earlier letter."
+        </p>
         :goal => <GoalFields wish={draft.wish}/>
       }
     </tabs.Panel>
@@ -55,6 +59,14 @@ pub view Bench(draft: Draft) {
       </button>
     </div>
   </section>
+}
+
+fn split_tip() -> Text {
+  first = workshop.first_side
+    else return "Choose two sides of a bubble, films or wire. The part that lies clockwise from the first "
+      + "to the second becomes a new bubble."
+
+  "The split begins at {words.about_wall(first)}. Now choose the side where it ends."
 }
 
 view Report(goal: Goal) {
@@ -89,6 +101,7 @@ view AirFields(draft: Draft) {
       <Icon name={icons.minus}/>
     </button>
     <input
+      id="puffs"
       aria-label="Puffs"
       inputmode="numeric"
       autocomplete="off"

@@ -4,7 +4,7 @@ import ./foam { Foam }
 import ./goal { Goal }
 import ./limits { Refusal }
 import ./plan { Cell, cells_of }
-import ./walls { Name }
+import ./walls { Name, Wall }
 
 // A side of a bubble is named by what's across it, which may be `plan.wire`.
 pub type Edit =
@@ -71,4 +71,11 @@ fn joined(take foam: Foam, kept: Name, lost: Name) -> List<Cell> {
   // A plan can't name a neighbor twice, so this is the last chance to say what's wrong.
   limits.check_foam(foam)
   cells_of(foam)
+}
+
+// No two bubbles share more than one film, so two walls can be sides of only one.
+pub fn split_between(first: Wall, second: Wall) -> Edit? {
+  bubble = if second.bounds(first.left) { first.left } else { try first.right }
+  if first == second or not second.bounds(bubble) { return none }
+  :split(bubble, plan.across(first, bubble), plan.across(second, bubble))
 }

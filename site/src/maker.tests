@@ -46,3 +46,19 @@ pub fn can_share(tab: BrowserTab) -> Bool {
   expect tab.is_enabled("Play") == tab.is_enabled("Copy link")
   tab.is_enabled("Play")
 }
+
+// `pair` is two letters, such as "AB", or one for that bubble's wire.
+fn wall_named(pair: Str) -> Text {
+  if pair.size == 1 { "the wire of {pair}" } else { "the film between {pair[..1]} and {pair[1..]}" }
+}
+
+pub fn split(tab: BrowserTab, first: Str, second: Str) {
+  tab.click("Split")
+  tab.press_in("Split from {wall_named(first)}", "enter")
+  tab.press_in("Split to {wall_named(second)}", "enter")
+}
+
+pub fn remove(tab: BrowserTab, pair: Str) {
+  tab.click("Remove")
+  tab.press_in("Remove {wall_named(pair)}", "enter")
+}

@@ -14,14 +14,20 @@ import ./sparks { Spark }
 import ./shape { Shape }
 import ./sketch { Sketch }
 import ./turn { Pop, can_pop, pop_of }
-import ./walls { Name }
+import ./walls { Name, Wall }
 
 // The canvas shows this far from the center each way, which leaves a margin round the wire.
 pub const reach = 1.08
 
 // The pop that the player is thinking of, and the one that a hint suggests. In the workshop, it's
-// the bubble that's chosen.
-pub data Marks { aim: Pop? = none, hint: Pop? = none, bubble: Name? = none }
+// the bubble that's chosen, or the side that's pointed at and the one where a split begins.
+pub data Marks {
+  aim: Pop? = none,
+  hint: Pop? = none,
+  bubble: Name? = none,
+  side: Wall? = none,
+  first_side: Wall? = none,
+}
 
 pub fn paint(pen: Pen, drawing: Sketch, marks: Marks, flying: [Spark], seconds: F64) {
   clear(pen)
@@ -32,9 +38,7 @@ pub fn paint(pen: Pen, drawing: Sketch, marks: Marks, flying: [Spark], seconds: 
 
   paint_films(pen, drawing, outlook.pop, marks.hint)
   paint_wire(pen)
-  if marks.bubble is some(name) and drawing.foam.air.has(name) {
-    paint_chosen_bubble(pen, drawing.shape_of(name))
-  }
+  paint_choices(pen, drawing, marks)
 
   overlay = overlay_for(bubbles, drawing.curves, outlook, pen.canvas.client_width)
   for arrow in overlay.arrows { paint_arrow(pen, arrow) }
@@ -66,6 +70,21 @@ fn clear(pen: Pen) {
   pen.clear_rect(-reach, -reach, 2.0 * reach, 2.0 * reach)
   pen.line_cap = :round
   pen.line_join = :round
+}
+
+// These go over the wire, since a stretch of it may be among them.
+fn paint_choices(pen: Pen, drawing: Sketch, marks: Marks) {
+  if marks.bubble is some(name) and drawing.foam.air.has(name) {
+    paint_chosen_bubble(pen, drawing.shape_of(name))
+  }
+
+  for curve in drawing.curves {
+    if marks.first_side == curve.wall {
+      paint_hinted_film(pen, curve)
+    } else if marks.side == curve.wall {
+      paint_chosen_film(pen, curve)
+    }
+  }
 }
 
 fn paint_films(pen: Pen, drawing: Sketch, chosen: Pop?, hint: Pop?) {

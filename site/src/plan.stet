@@ -49,11 +49,15 @@ pub fn ring_of(walls: [Wall], bubble: Name) -> List<Name> {
   var ring = List<Name>(), side = sides.first()
   for _ in sides {
     wall = side else break
-    ring.push(if wall.left == bubble { wall.right else wire } else { wall.left })
+    ring.push(across(wall, bubble))
     side = sides.first_where(next => next.start(bubble) == wall.stop(bubble))
   }
 
   from_earliest(ring)
+}
+
+pub fn across(side: Wall, bubble: Name) -> Name {
+  if side.left == bubble { side.right else wire } else { side.left }
 }
 
 fn from_earliest(ring: [Name]) -> List<Name> {

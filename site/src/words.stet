@@ -4,7 +4,7 @@ import ./goal { Goal }
 import ./limits { Refusal }
 import ./turn { Event, Pop }
 import ./verdict { Verdict }
-import ./walls { Name }
+import ./walls { Name, Wall }
 
 pub fn puffs(count: Int) -> Text { count.with_noun("puff", "puffs") }
 
@@ -13,6 +13,11 @@ pub fn sides(count: Int) -> Text { count.with_noun("side", "sides") }
 pub fn about_bubble(foam: Foam, bubble: Name) -> Text {
   place = if foam.is_floating(bubble) { "floating" } else { "on the wire" }
   "{bubble}: {puffs(foam.air_in(bubble))}, {sides(foam.sides_of(bubble))}, {place}"
+}
+
+pub fn about_wall(wall: Wall) -> Text {
+  pop = turn.pop_of(wall) else return "the wire of {wall.left}"
+  "the film between {pop.kept} and {pop.lost}"
 }
 
 pub fn pops(count: Int) -> Text { count.with_noun("pop", "pops") }

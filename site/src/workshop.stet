@@ -5,16 +5,20 @@ import router
 import extra/undo
 import ./address
 import ./draft { Draft }
-import ./edits { Edit, edited }
+import ./edits { Edit, edited, split_between }
 import ./judge
 import ./limits { Refusal }
+import ./plan
+import ./point { Point }
 import ./puzzles { Puzzle }
 import ./scene
 import ./sketch { Sketch }
-import ./walls { Name }
+import ./walls { Name, Wall }
 
 pub table Tool | label: Str {
   air          | "Air"
+  split        | "Split"
+  remove       | "Remove"
   goal         | "Goal"
 }
 
@@ -33,6 +37,17 @@ pub live bubble: Name = if @draft is some(draft) and not draft.foam.air.has(@cho
   draft.cells[0].name
 } else {
   @chosen
+}
+
+// The side that's pointed at, where the mouse is if that's pointing, and where a split begins.
+pub var aim: Wall? = none
+pub var mouse: Point? = none
+pub var first_side: Wall? = none
+
+pub live sides_on_offer: List<Wall> = if @draft is some(draft) {
+  draft.foam.walls.filter(wall => is_on_offer(wall))
+} else {
+  []
 }
 
 // The drafts that led to `latest`, which is the last one that was shown.
@@ -59,7 +74,15 @@ task follow_address {
   }
 
   @latest = current
-  @notice = none
+  let_go()
+}
+
+fn is_on_offer(wall: Wall) -> Bool {
+  match @tool {
+    :split => split_between(@first_side else return true, wall) is not none
+    :remove => wall.is_film()
+    :air | :goal => false
+  }
 }
 
 pub fn open(puzzle: Puzzle) {
@@ -90,13 +113,46 @@ pub fn take_back() {
   if @history.undo(edit earlier) { router.replace(address.of_workshop(earlier)) }
 }
 
-pub fn pick_up(next: Tool) { @tool = next }
+pub fn pick_up(next: Tool) {
+  @tool = next
+  @aim = none
+  @first_side = none
+}
 
-pub fn choose_bubble(name: Name) { @chosen = name }
+pub fn let_go() {
+  @aim = none
+  @mouse = none
+  @first_side = none
+  @notice = none
+}
+
+pub fn aim_at(side: Wall?, mouse_at: Point? = none) {
+  @aim = side
+  @mouse = mouse_at
+}
+
+pub fn choose_side(side: Wall) {
+  if @tool == :remove {
+    apply(:remove(side.left, plan.across(side, side.left)))
+  } else if @first_side is some(first) {
+    if side == first { return let_go() }
+    change = split_between(first, side) else return refuse(:no_such_part)
+    @first_side = none
+    apply(change)
+  } else {
+    @first_side = side
+    @notice = none
+  }
+}
+
+pub fn choose_bubble(name: Name) {
+  pick_up(:air)
+  @chosen = name
+}
 
 pub fn add_air(puffs: Int) {
   current = @draft else return
-  @tool = :air
+  pick_up(:air)
   apply(:set_air(@bubble, current.foam.air_in(@bubble) + puffs))
 }
 
