@@ -2,8 +2,10 @@
 import icons { Icon }
 import widgets/dialog
 import widgets/shortcuts
+import ./bench_keys
 import ./emblems { Emblems }
 import ./keys
+import ./workshop
 
 pub view Help(on.close) {
   <dialog.Dialog class="help" aria-label="Rules" on.close={on.close()}>
@@ -58,7 +60,43 @@ pub view Help(on.close) {
       <p>"Aim at a film with the arrow keys, and pop it with Enter or Space."</p>
       <shortcuts.Sheet commands={keys.commands}/>
     </details>
+    <Making/>
   </dialog.Dialog>
+}
+
+view Making() {
+  <details open={workshop.draft is not none}>
+    <summary>"Making your own"</summary>
+    <p>
+      "“Make your own”, in the list of puzzles, opens a workshop with the current puzzle's foam and "
+      "goal. Nothing leaks or vanishes there. Choose a tool, and then click or tap the foam."
+    </p>
+    <ul>
+      <li><strong>"Air. "</strong>"Choose a bubble, and give it 1 to 30 puffs."</li>
+      <li>
+        <strong>"Split. "</strong>
+        "Choose two sides of a bubble, films or wire, and a new film runs between them. The part "
+        "that lies clockwise from the first to the second takes a new letter and half the air, "
+        "rounded down."
+      </li>
+      <li><strong>"Remove. "</strong>"Choose a film, and its bubbles join as in a pop."</li>
+      <li>
+        <strong>"Goal. "</strong>
+        "Ask for one to three floating bubbles and their sides. You may also ask for their total "
+        "air, and for the number of bubbles on the wire."
+      </li>
+    </ul>
+    <p>
+      "A foam has 4 to 13 bubbles, each with three sides or more and one stretch of wire at most. "
+      "No two may share more than one film. Undo takes back each edit, and a reload keeps the draft."
+    </p>
+    <p>
+      "After each edit, the workshop looks for a way to the goal in 3 pops or fewer. Once it has a "
+      "par, give your puzzle a title, and then Play it or Copy link to share it."
+    </p>
+    <p>"With the keys, aim at a bubble or a side, and choose it with Enter or Space."</p>
+    <shortcuts.Sheet commands={bench_keys.commands}/>
+  </details>
 }
 
 // The colors of the side counts, in the direction that air leaks.

@@ -173,3 +173,18 @@ test "a workshop's address that breaks a limit isn't a puzzle" {
   tab.visit(tab.address().replace("A9_", "A31_"))
   expect message(tab).starts_with("That address isn't a puzzle.")
 }
+
+test "How to play explains the workshop, and leaves the draft alone while it's open" {
+  set_time_limit(120s)
+  tab = open_workshop(1)
+  tab.click("How to play")
+  expect tab.has_text(css("dialog details[open]"), "Choose two sides of a bubble, films or wire")
+  tab.press("m")
+  tab.press("escape")
+  expect tab.is_disabled("Undo")
+}
+
+test "nothing that a restless maker does makes the page panic" {
+  set_time_limit(300s)
+  open_workshop(each(1, 6)).run_random_steps(40)
+}
