@@ -33,7 +33,9 @@ label, .fields span { color: var(--quiet); font-size: inherit; font-weight: norm
 .fields { display: flex; align-items: center; gap: 0.4rem }
 .fields > label:first-child { margin-inline-end: auto }
 .fields input { width: 3.75rem; text-align: center }
-.fields select { width: auto; padding-inline: 0.5rem 1.5rem; background-position: right 0.3rem center }
+
+/* The browser's own arrow is narrower than the look's, so four of these fit in a phone's column. */
+.fields select { width: auto; padding-inline: 0.25rem 0; background-image: none; appearance: auto }
 
 .buttons { display: flex; gap: 0.5rem }
 .buttons > * { flex: auto; min-height: 2.75rem }
@@ -44,7 +46,7 @@ button:not(.primary):hover:enabled { background: var(--glass-edge) }
   .heading { display: flex; flex-direction: row-reverse; align-items: center; margin-block: 0 0.25rem }
   .heading h2 { display: none }
   .heading, .bench { font-size: 0.8125rem }
-  .bench { gap: 0.25rem }
+  .bench, .fields, .fields label { gap: 0.25rem }
   .report { min-height: calc(4 * 1.3em + 0.5rem); padding: 0.15rem 0.5rem }
   .bench :global(.tool) { gap: 0.25rem; min-height: 4.75rem }
   .browse, .buttons > * { padding: 0 0.6rem; font-size: 0.85rem }

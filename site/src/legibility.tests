@@ -3,9 +3,11 @@
 import random
 import test_tabs { BrowserTab, becomes_true, css, wait }
 import ./ink { Lettering, Pen }
+import ./lopsided { swollen }
+import ./maker { make_your_own, set_air }
 import ./paint { reach }
 import ./plan { foam_of }
-import ./player { message, middle_of_film, open_still_game, pop, settled, tap_at }
+import ./player { bubbles, message, middle_of_film, open_still_game, pop, settled, tap_at }
 import ./point { Point }
 import ./puzzles
 import ./turn { play, possible_pops }
@@ -103,4 +105,34 @@ test "all that's written in a preview can be read, partway through a random game
   for i, written in frame {
     expect is_clear(tab, written) and not frame[..i].any(other => other.overlaps(written))
   }
+}
+
+test "a lopsided draft settles in ten seconds, and a finger can choose a tiny bubble by its label" {
+  set_time_limit(300s)
+  tab = open_still_game(15, is_phone: true)
+  tab.resize(360, 640)
+  make_your_own(tab)
+  tab.set_reduced_motion(false)
+  for change in swollen() {
+    if change is :set_air(bubble, puffs) { set_air(tab, "{bubble}", "{puffs}") }
+  }
+
+  wait(10s)
+  expect read_frame(tab, () => ()).is_empty()
+  frame = read_frame(tab, () => tab.type("Bubble", "A"))
+  expect frame.filter(it => it.size >= 11.0).map(it => it.text).join("")
+    == "A30B30C30D30E30F30G30H1I1J1K1L1M1"
+  for i, written in frame {
+    expect is_clear(tab, written) and not frame[..i].any(other => other.overlaps(written))
+  }
+
+  for letter in ["M", "I", "H"] {
+    label = frame.first_where(it => it.text == letter) else panic("it isn't written")
+    tab.finger_down(css("canvas"), label.center.x, label.center.y)
+    tab.finger_up()
+    expect tab.value("Bubble") == letter
+  }
+
+  tab.tap("More air")
+  expect bubbles(tab)[7] == "H: 2 puffs, 5 sides, on the wire"
 }

@@ -1,6 +1,7 @@
 // What's in view on screens of each size, with no scrolling.
 import test_tabs { BoundingBox, BrowserTab, css, wait }
 import ./link { zoes_draft }
+import ./maker { notice, verdict }
 import ./player {
   address_of, open_still, still_draft, message, middle_of_film, open_still_game, pop, settled,
   still_drawing, tally, tap_at,
@@ -14,7 +15,10 @@ with test_tabs
 fn cut_off(tab: BrowserTab, width: Int, height: Int) -> List<Text> {
   var parts: List<Text> = ["canvas", ".goal", ".goal li", ".message p"]
   if width > height { parts.push(".buttons button") }
+  cut_off_among(tab, parts, width, height)
+}
 
+fn cut_off_among(tab: BrowserTab, parts: [Text], width: Int, height: Int) -> List<Text> {
   top = tab.bounding_box(css(".game")).y
   parts.filter(part => {
     boxes = tab.bounding_boxes(css(part))
@@ -146,5 +150,34 @@ test "after a bad address, the message is in view whichever puzzle is the first 
       tab.resize(width, height)
       expect (solved, width, cut_off(tab, width, height)) == (solved, width, [])
     }
+  }
+}
+
+test "on every screen, the workshop's ring, verdict, refusal and tools are in view together" {
+  set_time_limit(300s)
+  text = "x.10-11-12.390.12.{wordiest.cut_last('.').1 else ""}"
+  tab = open_still("/?draft={text}", is_phone: each(true, false))
+  expect verdict(tab) == "There's no way to the goal in 3 pops or fewer."
+  tab.click("More air")
+  expect notice(tab) == "A would have 31 puffs, and a bubble holds 1 to 30."
+
+  // This tool is the tallest and the widest.
+  tab.click("Goal")
+  parts: List<Text> = ["canvas", ".verdict", ".refusal", "input", "select", ".buttons button"]
+  for (width, height) in screens() {
+    tab.resize(width, height)
+    expect (width, height, cut_off_among(tab, parts, width, height)) == (width, height, [])
+  }
+}
+
+test "on the smallest phone, no tool or message moves the workshop's ring" {
+  set_time_limit(120s)
+  (width, height) = each((360, 640), (640, 360))
+  tab = open_still("/?draft=x.{wordiest}", is_phone: true)
+  tab.resize(width, height)
+  ring = tab.bounding_box(css("canvas"))
+  for button in ["More air", "Split", "Remove", "Goal", "Copy link"] {
+    tab.tap(button)
+    expect tab.bounding_box(css("canvas")) == ring and not tab.overflows_horizontally(css("html"))
   }
 }
