@@ -14,10 +14,28 @@ pub type Draft {
   pub readonly foam: Foam,
 }
   claim is_allowed_title(@title) and is_allowed_goal(@wish) and is_allowed_foam(@foam)
-  claim identical(some(@foam), plan.try_build(@cells))
+  claim are_modest(@cells) and identical(some(@foam), plan.try_build(@cells))
+
+// This much is checked first, since fitting the walls of a vast foam together would freeze the
+// page.
+pub spec fn are_modest(cells: [Cell]) -> Bool {
+  4 <= cells.size <= 13 and every cell in cells {
+    1 <= cell.air <= 30 and cell.ring.size <= cells.size and is_lettered(cell)
+  }
+}
+
+pub fn is_lettered(cell: Cell) -> Bool {
+  cell.name is 'A'..='Z' and cell.ring.all(name => name is 'A'..='Z' or name == plan.wire)
+}
 
 pub fn Draft.new(title: Str, wish: Goal, cells: [Cell]) -> Draft {
   claim never panics
+  claim succeeds
+    == (is_allowed_title(title)
+      and is_allowed_goal(wish)
+      and are_modest(cells)
+      and plan.try_build(cells) is some(built)
+      and is_allowed_foam(built))
   claim if succeeds {
     result.title == title and result.wish == wish and result.cells == cells
   }
@@ -25,11 +43,10 @@ pub fn Draft.new(title: Str, wish: Goal, cells: [Cell]) -> Draft {
   limits.check_title(title)
   limits.check_goal(wish)
 
-  // The sizes come first, since fitting the walls of a vast foam together would freeze the page.
   limits.check_count(cells.size)
   for cell in cells {
     limits.check_air(cell.name, cell.air)
-    if cell.ring.size > cells.size { fail Refusal.not_a_foam }
+    if cell.ring.size > cells.size or not is_lettered(cell) { fail Refusal.not_a_foam }
   }
 
   foam = plan.try_build(cells) else fail Refusal.not_a_foam

@@ -16,12 +16,27 @@ pub type Edit =
 
 // The draft is only read, so an edit that's refused changes nothing.
 pub fn edited(draft: Draft, change: Edit) -> Draft {
+  claim never panics
   claim if succeeds {
     result.title == (if change is :set_title(title) { title } else { draft.title })
       and result.wish == (if change is :set_goal(wish) { wish } else { draft.wish })
   }
 
   claim if succeeds and change is :set_title(_) | :set_goal(_) { result.foam == draft.foam }
+
+  // Setting a bubble's air, or removing a film, moves no other air.
+  claim if succeeds and change is :set_air(bubble, puffs) {
+    every cell in draft.cells {
+      result.foam.air_in(cell.name) == if cell.name == bubble { puffs } else { cell.air }
+    }
+  }
+
+  claim if succeeds and change is :remove(a, b) {
+    result.foam.air_in(min(a, b)) == draft.foam.air_in(a) + draft.foam.air_in(b)
+      and every cell in draft.cells {
+        if cell.name != a and cell.name != b { result.foam.air_in(cell.name) == cell.air }
+      }
+  }
 
   (title, wish, cells) = (draft.title, draft.wish, draft.cells)
   match change {
@@ -37,10 +52,9 @@ fn place_of(cells: [Cell], bubble: Name) -> Int {
   cells.find_where(cell => cell.name == bubble) else fail Refusal.no_such_part
 }
 
-fn with_air(take cells: List<Cell>, bubble: Name, puffs: Int) -> List<Cell> {
-  at = place_of(cells, bubble)
-  cells[at].air = puffs
-  cells
+fn with_air(cells: [Cell], bubble: Name, puffs: Int) -> List<Cell> {
+  _ = place_of(cells, bubble)
+  cells.map(cell => if cell.name == bubble { Cell { ..cell, air: puffs } } else { cell })
 }
 
 fn split(take cells: List<Cell>, bubble: Name, first: Name, second: Name) -> List<Cell> {
@@ -60,11 +74,35 @@ fn split(take cells: List<Cell>, bubble: Name, first: Name, second: Name) -> Lis
 }
 
 fn unused_letter(cells: [Cell]) -> Name {
-  letters = List.filled_by(26, i => Char(u8(Int('A') + i)))
-  letters.first_where(it => cells.all(cell => cell.name != it)) else panic("every letter is used")
+  claim if succeeds {
+    cells.all(cell => cell.name != result) and every earlier: Name {
+      if 'A' <= earlier < result { cells.any(cell => cell.name == earlier) }
+    }
+  }
+
+  for letter in u8('A')..='Z' {
+    if cells.all(cell => cell.name != Char(letter)) { return Char(letter) }
+  }
+
+  fail Refusal.too_many_bubbles
 }
 
 fn joined(take foam: Foam, kept: Name, lost: Name) -> List<Cell> {
+  claim if succeeds {
+    every bubble: Name {
+      if (old foam).air.has(bubble) and bubble != lost {
+        any cell in result {
+          cell.name == bubble
+            and cell.air
+              == (old foam).air_in(bubble)
+                + if bubble == kept { (old foam).air_in(lost) } else { 0 }
+        }
+      }
+    }
+  }
+
+  claim if succeeds { (old foam).can_join(kept, lost) }
+
   if not foam.can_join(kept, lost) { fail Refusal.no_such_part }
   foam.join(kept, lost)
 

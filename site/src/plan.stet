@@ -29,17 +29,34 @@ pub fn build(cells: [Cell]) -> Foam {
 // The same for cells from outside, which may be anything. It's none unless they make a flat foam in
 // one piece, in which each bubble has just the ring that its cell gives.
 pub fn try_build(cells: [Cell]) -> Foam? {
+  // So that the total can't overflow.
+  proved require cells.size <= 26 and cells.all(cell => cell.air <= 1_000_000)
+  claim never panics
+  claim if result is some(foam) {
+    foam.air.size == cells.size and every cell in cells {
+      foam.air.get(cell.name) == cell.air
+        and ring_of(foam.walls, cell.name) == from_earliest(cell.ring)
+    }
+  }
+
   (walls, air) = (walls_of(cells), Map.of(cells, cell => (cell.name, cell.air)))
   if air.size != cells.size or air.any((_, puffs) => puffs <= 0) { return none }
   if not fit_together(walls, air) { return none }
 
   // A wall is built from just one of its two cells, so the other could still disagree.
   if not cells.all(cell => from_earliest(cell.ring) == ring_of(walls, cell.name)) { return none }
+  proof sum_bounds(air.values(), puffs => puffs, 1, 1_000_000)
   Foam(walls, air)
 }
 
 // A foam's plan, in the order of its letters. Foams that are alike have the same one.
 pub fn cells_of(foam: Foam) -> List<Cell> {
+  claim every bubble: Name {
+    if foam.air.has(bubble) {
+      any cell in result { cell.name == bubble and cell.air == foam.air_in(bubble) }
+    }
+  }
+
   foam.bubbles().map(name => Cell { name, air: foam.air_in(name), ring: ring_of(foam.walls, name) })
 }
 
@@ -88,6 +105,11 @@ pub fn foam_of(text: Str) -> Foam { build(read(text)) }
 // side that's `span` further round. The bubble keeps that part, and the rest goes to `child`, with
 // no air.
 pub fn divide(edit cells: List<Cell>, at: Int, first_side: Int, span: Int, child: Name) {
+  require 0 <= at < cells.size and 0 <= first_side < cells[at].ring.size
+  require 0 < span < cells[at].ring.size
+  claim never panics
+  claim cells.size == old cells.size + 1
+
   (parent, size) = (cells[at].name, cells[at].ring.size)
   ring = List.filled_by(size, i => cells[at].ring[(first_side + i) % size])
 
