@@ -73,13 +73,7 @@ fn write_cell(cell: Cell) -> Text {
   var text = ""
   text.push(byte_of(cell.name))
   text.add("{cell.air}_")
-  spec head = text.bytes
-  for at, name in cell.ring {
-    invariant text.bytes == head + cell.ring[..at].map(byte_of)
-
-    text.push(byte_of(name))
-  }
-
+  for name in cell.ring { text.push(byte_of(name)) }
   text
 }
 

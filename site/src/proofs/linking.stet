@@ -32,9 +32,6 @@ proof fn cuts_last(text: Str, before: [u8], field: [u8]) {
   require text.bytes == before + ['.'] + field, not field.has('.')
   claim text.cut_last('.').0.bytes == before
   claim text.cut_last('.').1 is some(after) and after.bytes == field
-
-  prove text[before.size] == '.'
-  prove every at in before.size + 1..text.size { text[at] == field[at - before.size - 1] }
 }
 
 proof fn counts_read_back(counts: [Int], text: Str) {
@@ -71,9 +68,6 @@ proof fn cells_read_back(cells: [Cell], text: Str) {
 proof fn cell_reads_back(cell: Cell) {
   require is_lettered(cell), 1 <= cell.air <= 30
   claim read_cell(write_cell(cell)) == cell and is_plain(write_cell(cell))
-
-  cut_join([byte_of(cell.name)] + signed_decimal(cell.air), '_', cell.ring.map(byte_of))
-  prove cell.ring.map(byte_of).map(name_of) == cell.ring
 }
 
 spec fn is_plain(item: [u8]) -> Bool { not item.has('-') and not item.has('.') }
@@ -83,6 +77,5 @@ proof fn splits_back(items: [Text]) {
   claim items.join("-").parts('-') == items.map(item => item.bytes) and not items.join("-").has('.')
 
   (earlier, last) = (items[..items.size - 1], items[items.size - 1])
-  parts_join(earlier.join("-"), '-', last)
   if items.size > 1 { splits_back(earlier) }
 }
