@@ -119,3 +119,15 @@ test "an edit leaves the other bubbles about where they were" {
     expect after.shape_of(bubble).heart.distance_to(before.shape_of(bubble).heart) < 0.3
   }
 }
+
+test "a made puzzle's drawing stays true to the last pop, however few frames it gets" (seed: u32) {
+  set_time_limit(300s)
+  var rng = random.new(seed), foam = wild_draft(edit rng).foam, drawing = Sketch.made(foam)
+  while rng.choice(possible_pops(foam)) is some(pop) {
+    for event in play(edit foam, pop) {
+      drawing.follow(event)
+      expect is_faithful(drawing.curves, drawing.foam.walls)
+      drawing.smooth(rng.below(11))
+    }
+  }
+}
