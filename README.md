@@ -10,6 +10,9 @@ Point at a film to see what popping it would do, and click to pop it. With a fin
 look and again to pop. With the keyboard, aim with the arrows or N, and pop with Enter. Z undoes, R
 restarts, and H gives a hint.
 
+"Make your own", in the list of puzzles, opens a workshop where you can edit a foam and its goal,
+learn its par, and share it as a link. How to play lists its tools and keys.
+
     stet run --watch    # serves the page
     stet test           # needs Chromium
     stet prove
@@ -73,7 +76,30 @@ SPEC.md leaves the details open, and they were decided as follows.
 - A **bad address** can't be read, isn't a flat foam in one piece, breaks a limit, or has no par of 1
   to 3. It stands for the first unsolved puzzle, whose tip then follows "That address isn't a
   puzzle." So does a `puzzle` or a `foam` that names none. An address that asks for none is silent.
-- On the screens above, the workshop's ring, verdict and any refusal are in view together.
+- One click or tap chooses a side or removes a film, since there's no preview to look at first. A
+  label that overhangs counts as part of its own bubble.
+- On the screens above, the workshop's ring, verdict and any refusal are in view together. A made
+  puzzle's title is smaller there, and its goal has no emblems.
+- A made foam is **drawn** to scale, unless a bubble would be too small or thin for its label. That
+  one then borrows room from the others, so in a lopsided or deeply nested foam, only the figures
+  tell which has more air. The drawing stops six seconds after an edit at the latest, even if it's
+  still creeping. A small bubble with many sides may look crumpled. Where thin bubbles lie side by
+  side on the smallest phone, a label may be pushed off its bubble or clip another, as happened in
+  one of 2,000 wild drafts.
+
+### A made puzzle's address
+
+It's `?made=TITLE.SIDES.AIR.WIRE.FOAM`, percent-encoded. The workshop's has `draft` for `made`.
+
+    ?made=My%20foam.4-4.5.any.A5_DEFBG-B6_wCGAF-C8_wDGB-D5_wEAGC-E7_wFAD-F6_wBAE-G4_BCDA
+
+| Field | What it holds |
+|-|-|
+| TITLE | The title, which may have dots of its own |
+| SIDES | The side counts of the goal's floating bubbles, with `-` between them |
+| AIR | Their total air, or `any` |
+| WIRE | The number of bubbles on the wire, or `any` |
+| FOAM | The bubbles, with `-` between them. Each is a capital letter, its puffs, `_`, and its neighbors in clockwise order, where `w` is the wire |
 
 ## What's proved
 
@@ -104,9 +130,19 @@ SPEC.md leaves the details open, and they were decided as follows.
 - Each score earns the stars that the rules say.
 - Smoothing the drawing leaves the foam's walls and air as they were.
 - A drawing counts as at rest after 4,000 steps with no event, at the latest. That's twenty seconds,
-  and a few lopsided foams turn slowly until then.
+  and a few lopsided foams turn slowly until then. For a made foam it's 1,200 steps.
+- **Every draft is within the limits, and its walls fit together,** whatever was edited or typed
+  into an address. Its bubbles have the air and the neighbors that its link lists. No edit panics,
+  and nor does reading any text as a link.
+- An edit to the title or the goal changes just that, and no other edit changes either. Setting a
+  bubble's air, or removing a film, moves no other air.
+- **A verdict is true of the draft that it's given for.** A made puzzle can be won in its par and in
+  no fewer pops, the two counts of first pops are right, and "no way" means none in 3 pops or fewer.
+  That takes the rules' own turn and test of the goal as given.
+- **A link's text reads back as the draft that it was written from,** with the same title, goal,
+  letters, air and neighbors, in the same order.
 
-Apart from the turn itself, the proofs are about calls that don't panic. They stop short of the
+Apart from the turn, the edits and the reading of a link, the proofs are about calls that don't panic. They stop short of the
 page, and say nothing of where a curve or a label is drawn.
 
 ## What's checked as it runs
@@ -117,7 +153,8 @@ page, and say nothing of where a curve or a label is drawn.
   only tested, by examples and against an exact model on a grid, which leaves out rounding.
   Nothing proves that a move is ever accepted.
 - A new foam's walls are checked once, and it panics if they don't fit together. It's proved that
-  no bad foam passes. That the listed and fresh puzzles do pass is only tested.
+  no bad foam passes. That the listed and fresh puzzles do pass is only tested. An edit or an
+  address gets the same check, and is refused if it fails.
 
 ## What's only tested
 
@@ -125,7 +162,13 @@ page, and say nothing of where a curve or a label is drawn.
   judged one, whenever no turn is being acted out.
 - That the curves can be pieced together after a pop, and that the picture which a pop or a new
   puzzle starts from is a true one.
-- Goals, hints and pars. Each listed puzzle and forty fresh ones are solved by search.
+- Goals, hints and the pars of listed and fresh puzzles. Each listed puzzle and forty fresh ones are
+  solved by search.
+- What a split does, the walls that a removal leaves, and that an edit is refused only if it would
+  break a limit, with the right reason.
+- That a verdict arrives, and that the page shows and plays the draft and the par that were judged.
+- That a link survives the browser's percent-encoding, and that one cut short can't be read.
+- That made foams settle into curves with legible labels, for two dozen lopsided and nested ones.
 - That the curves settle, with room for each bubble and the wire still round, and that a bubble's
   label is centered inside it. That they go on moving after a refusal is tried for every first and
   second pop of the listed puzzles, at the slowest frame rate.
@@ -140,8 +183,8 @@ page, and say nothing of where a curve or a label is drawn.
 - The rest of the page, by mouse, finger and keys. Tests read back its words and figures, and a few
   of the canvas's pixels, but hear no sound.
 
-Random games and their previews are also compared with a second model of the rules, which has no
-walls or junctions.
+Random games, previews, edits and verdicts are also compared with a second model of the rules, which
+has no walls or junctions.
 
 ## The code
 
@@ -152,11 +195,14 @@ It's all in site/src.
 | The rules | walls, mesh, rewiring, foam, leaks, turn, goal |
 | Their lemmas | corners, flatness, proofs/* |
 | The puzzles | plan, puzzles, blowing, search |
-| The geometry | point, rect, curve, layout, relax, faithful, sketch, shape, aiming |
+| Made puzzles | limits, draft, edits, verdict, link |
+| The geometry | point, rect, curve, layout, netting, relax, lopsided, faithful, sketch, shape, aiming |
 | What's shown | forecast, words, plates, arrows, overlay, colors, sparks, ink, paint and paint_* |
-| The state | game, scene, hints, address, progress, keys, sound |
-| The views | app, stage, panel, message, picker, help, emblems |
+| The state | game, scene, hints, address, progress, keys, sound, workshop, judge, bench_keys |
+| The views | app, stage, panel, message, picker, help, emblems, bench, bench_stage |
 
-The page uses Stet's look, icons, dialog, tooltips, shortcuts and extra/undo. It leaves out toasts,
-since its messages describe the position and have to stay for as long as that does. The list of
-puzzles is a grid of links with nothing to sort, so it isn't an extra/data_table.
+The page uses Stet's look, icons, dialog, tabs, tooltips, shortcuts and extra/undo. It leaves out
+toasts, since its messages describe the position and have to stay for as long as that does, and on a
+phone a toast would cover the workshop's buttons. The list of puzzles is a grid of links with nothing
+to sort, so it isn't an extra/data_table. The workshop's choices are a few plain letters or numbers,
+so they're the browser's own selects, and not menus or a combobox.
