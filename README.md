@@ -166,6 +166,7 @@ page, and say nothing of where a curve or a label is drawn.
   solved by search.
 - What a split does, the walls that a removal leaves, and that an edit is refused only if it would
   break a limit, with the right reason.
+- That the order in which a link lists a bubble's neighbors is clockwise on the screen.
 - That a verdict arrives, and that the page shows and plays the draft and the par that were judged.
 - That a link survives the browser's percent-encoding, and that one cut short can't be read.
 - That made foams settle into curves with legible labels, for two dozen lopsided and nested ones.

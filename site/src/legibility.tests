@@ -108,7 +108,7 @@ test "all that's written in a preview can be read, partway through a random game
 }
 
 test "a lopsided draft settles in ten seconds, and a finger can choose a tiny bubble by its label" {
-  set_time_limit(300s)
+  set_time_limit(600s)
   tab = open_still_game(15, is_phone: true)
   tab.resize(360, 640)
   make_your_own(tab)

@@ -107,6 +107,13 @@ test "a foam that's even enough is drawn to scale" {
     .all((bubble, area) => area.is_near(pi * F64(drawing.foam.air_in(bubble) + 2) / 53.0, 0.03))
 }
 
+test "a ring of neighbors is drawn clockwise, on a canvas whose y runs down" {
+  drawing = Sketch.made(draft_from(1).foam)
+  hearts = ['B', 'C', 'D', 'E', 'F', 'B'].map(bubble => drawing.shape_of(bubble).heart)
+  expect hearts[0].y < -0.5 and hearts[1].x > 0.5
+  for i in 1..hearts.size { expect hearts[i - 1].cross(hearts[i]) > 0.0 }
+}
+
 test "an edit leaves the other bubbles about where they were" {
   var before = Sketch.made(draft_from(1).foam)
   settle(edit before)
