@@ -11,13 +11,20 @@ look and again to pop. With the keyboard, aim with the arrows or N, and pop with
 restarts, and H gives a hint.
 
 "Make your own", in the list of puzzles, opens a workshop where you can edit a foam and its goal,
-learn its par, and share it as a link. How to play lists its tools and keys.
+learn its par, and share it as a link. After a pop, "Make one from here" opens it with the foam as it
+stands. How to play lists its tools and keys.
 
     stet run --watch    # serves the page
     stet test           # needs Chromium
     stet prove
 
 It's written in Stet, whose pages are experimental. It has been tried only in Chromium.
+
+## An open question
+
+Should the workshop's limits be wider? A game often leaves a foam that no draft may have, most often
+for a bubble of over 30 puffs. In the listed puzzles, 71 of the 295 first pops do so, as do about two
+thirds of the second pops. The limits stand for now, so "Make one from here" refuses such a foam.
 
 ## The rules
 
@@ -57,6 +64,13 @@ SPEC.md leaves the details open, and they were decided as follows.
 
 - "Make your own" begins a new draft from the current puzzle's starting foam and goal, titled "My
   foam", with nothing to undo. In the workshop, it keeps the draft that's open.
+- "Make one from here" is offered in any puzzle, won or lost, while the count of pops isn't 0. Its
+  draft begins with just the foam that was being played, as it is once the turn is over: the same
+  letters, air and neighbors, in the same clockwise order. The picture is drawn afresh, so it may be
+  turned in the ring. The goal, the title and Undo are as for "Make your own", and the par is counted
+  from that foam. Back returns to the puzzle, at its start. No saved score changes.
+- If that foam breaks a limit, it isn't altered to fit. The list stays open and says why, and the
+  game is left as it was.
 - The **edits** are to set a bubble's air, split a bubble, remove a film, set the goal and set the
   title. Nothing leaks or vanishes. In a split, the part that lies clockwise from the first side to
   the second takes the earliest unused letter and half the air, rounded down.
@@ -100,6 +114,9 @@ It's `?made=TITLE.SIDES.AIR.WIRE.FOAM`, percent-encoded. The workshop's has `dra
 | AIR | Their total air, or `any` |
 | WIRE | The number of bubbles on the wire, or `any` |
 | FOAM | The bubbles, with `-` between them. Each is a capital letter, its puffs, `_`, and its neighbors in clockwise order, where `w` is the wire |
+
+A garbled escape in the title, such as `%FF`, doesn't make an address bad. The puzzle opens, with the
+replacement character (U+FFFD) in its place.
 
 ## What's proved
 
