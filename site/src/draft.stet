@@ -6,6 +6,8 @@ import ./limits { Refusal, is_allowed_foam, is_allowed_goal, is_allowed_title }
 import ./plan { Cell }
 import ./puzzles { Puzzle }
 
+const first_title = "My foam"
+
 pub type Draft {
   pub readonly title: Text,
   // The goal, with its side counts left in the order that they were asked for.
@@ -56,7 +58,27 @@ pub fn Draft.new(title: Str, wish: Goal, cells: [Cell]) -> Draft {
 
 // How the workshop begins.
 pub fn Draft.of(puzzle: Puzzle) -> Draft {
-  Draft("My foam", puzzle.goal, plan.read(puzzle.plan)) catch _ { panic("a puzzle breaks a limit") }
+  Draft(first_title, puzzle.goal, plan.read(puzzle.plan)) catch _ {
+    panic("a puzzle breaks a limit")
+  }
+}
+
+// How it begins from the middle of a game. Pops can take a foam past the limits, and then it fails.
+pub fn Draft.of_game(foam: Foam, goal: Goal) -> Draft {
+  claim never panics
+  claim if succeeds { result.title == "My foam" and result.wish == goal }
+
+  // It's just the foam that was being played, and never one that's been altered to fit.
+  claim if succeeds {
+    result.foam.air.size == foam.air.size and every bubble, puffs in foam.air {
+      result.foam.air.get(bubble) == puffs
+        and plan.ring_of(result.foam.walls, bubble) == plan.ring_of(foam.walls, bubble)
+    }
+  }
+
+  // A plan can't name a neighbor twice, so only the foam itself can tell what's wrong with it.
+  limits.check_foam(foam)
+  Draft(first_title, goal, plan.cells_of(foam))
 }
 
 pub fn Draft.puzzle(self, par: Int) -> Puzzle {

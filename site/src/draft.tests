@@ -1,5 +1,9 @@
+import random
 import ./blowing { blow }
-import ./samples { flower, honeycomb, trefoil }
+import ./edits { draft_from, random_draft }
+import ./model { Model }
+import ./samples { census, flower, honeycomb, trefoil }
+import ./turn { Pop, play, possible_pops }
 
 const one_square = Goal { floating: [4] }
 
@@ -65,3 +69,62 @@ test "a goal and a title have their limits" {
 }
 
 expect Draft("x", Goal { floating: [5, 3, 4] }, plan.read(flower)).goal().floating == [3, 4, 5]
+
+// The draft that's made after these pops, such as "AB DE", in a puzzle that's numbered from 1.
+pub fn draft_after(number: Int, pairs: Str) -> Draft {
+  puzzle = puzzles.all[number - 1]
+  var foam = plan.foam_of(puzzle.plan)
+  for pair in pairs.words() {
+    _ = play(edit foam, Pop { kept: Char(pair[0]), lost: Char(pair[1]) })
+  }
+
+  Draft.of_game(foam, puzzle.goal)
+}
+
+test "a draft from the middle of a game keeps its letters, gaps and all" {
+  draft = draft_after(1, "BC")
+  expect census(draft.foam) == "A9/4 B14/4 D5/4 E7/4 F6/4"
+  expect plan.ring_of(draft_after(6, "AD").foam.walls, 'A') == [plan.wire, 'E', 'J', 'H', 'F']
+}
+
+test "a game's foam that breaks a limit is refused, with its reason" {
+  expect draft_after(10, "AB") fails :bad_air('A', 31)
+  expect draft_after(6, "AH") fails :too_few_bubbles
+  expect draft_after(4, "BH") fails :several_films('B', 'G')
+  expect draft_after(1, "AB AD") fails :two_stretches('A')
+
+  // G begins with three sides, and the film between B and C ends at one of its corners.
+  var foam = copy draft_from(1, [:split('A', 'B', 'C')]).foam
+  _ = play(edit foam, Pop { kept: 'B', lost: 'C' })
+  expect Draft.of_game(foam, one_square) fails :too_few_sides('G')
+}
+
+// Returns the foam and the model after the pop.
+fn check_draft_after(take foam: Foam, take model: Model, pop: Pop) -> ignorable (Foam, Model) {
+  _ = play(edit foam, pop)
+  model.pop(pop.kept, pop.lost)
+  draft = Draft.of_game(foam, one_square) catch _ {
+    expect not model.is_within_limits()
+    return (foam, model)
+  }
+
+  expect model.is_within_limits() and draft.cells == model.cells()
+  (foam, model)
+}
+
+test "each first pop's draft is the model's foam, and is refused just when that breaks a limit" {
+  set_time_limit(120s)
+  cells = plan.read(puzzles.all[each(0..puzzles.all.size)].plan)
+  foam = plan.build(cells)
+  for pop in possible_pops(foam) { check_draft_after(foam, Model(cells), pop) }
+}
+
+test "so is each position of a random game of a made puzzle, down to the last bubble" (seed: u32) {
+  set_time_limit(120s)
+  var rng = random.new(seed)
+  start = random_draft(edit rng)
+  var foam = start.foam, model = Model(start.cells)
+  while rng.choice(possible_pops(foam)) is some(pop) {
+    (foam, model) = check_draft_after(foam, model, pop)
+  }
+}

@@ -57,11 +57,16 @@ pub fn cells_of(foam: Foam) -> List<Cell> {
     }
   }
 
+  claim result.size == foam.air.size
+  claim every cell in result { from_earliest(cell.ring) == ring_of(foam.walls, cell.name) }
+
   foam.bubbles().map(name => Cell { name, air: foam.air_in(name), ring: ring_of(foam.walls, name) })
 }
 
 // What's across each of a bubble's sides, clockwise from the wire or else the earliest letter.
 pub fn ring_of(walls: [Wall], bubble: Name) -> List<Name> {
+  claim from_earliest(result) == result
+
   sides = walls.filter(wall => wall.bounds(bubble))
   var ring = List<Name>(), side = sides.first()
   for _ in sides {
@@ -78,6 +83,9 @@ pub fn across(side: Wall, bubble: Name) -> Name {
 }
 
 fn from_earliest(ring: [Name]) -> List<Name> {
+  claim every name in result { result[0] <= name }
+  claim if ring.all(name => ring[0] <= name) { result == ring }
+
   at = ring.find_where(name => ring.all(other => name <= other)) else return []
   ring[at..] + ring[..at]
 }
