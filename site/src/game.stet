@@ -59,6 +59,9 @@ pub live phase: Phase = if scene.act_out.running {
 // A lost foam can still be popped, for the pleasure of it.
 pub live is_ready = @phase is :choosing | :lost
 
+// The last game's count of pops lingers while there's no puzzle to play.
+pub live has_begun = @source is not none and @pops > 0
+
 // Once a turn has been acted out, the player sees the very foam that the goal is judged on.
 tested claim if @source is not none and not scene.act_out.running { scene.drawing.foam == @foam }
 

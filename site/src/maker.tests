@@ -15,6 +15,12 @@ pub fn make_your_own(tab: BrowserTab) {
   let_it_think(tab)
 }
 
+pub fn make_from_here(tab: BrowserTab) {
+  tab.click(css(".browse"))
+  tab.click("Make one from here")
+  let_it_think(tab)
+}
+
 pub fn verdict_now(tab: BrowserTab) -> Text { tab.texts(css(".verdict")).join("") }
 
 // It waits until the page knows.

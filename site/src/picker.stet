@@ -2,13 +2,28 @@
 import icons { Icon }
 import widgets/dialog
 import ./address
+import ./draft { Draft }
 import ./emblems { Emblems, Stars }
 import ./game
+import ./limits { Refusal }
 import ./progress { stars_of }
 import ./puzzles
+import ./words
 import ./workshop
 
 pub view Picker(on.close) {
+  var refusal: Refusal? = none
+
+  fn make_from_here() {
+    first = Draft.of_game(game.foam, game.puzzle.goal) catch reason {
+      @refusal = reason
+      return
+    }
+
+    workshop.open(first)
+    on.close()
+  }
+
   <dialog.Dialog class="picker" aria-label="Choose a puzzle" on.close={on.close()}>
     <header>
       <h2>"Puzzles"</h2>
@@ -31,14 +46,22 @@ pub view Picker(on.close) {
       }
     </nav>
     <footer>
+      if game.has_begun and @refusal is some(reason) {
+        <p class="refusal" role="alert">{words.about_unfit_foam(reason)}</p>
+      }
       <button
         on.click={
-          workshop.open(game.puzzle)
+          workshop.open(Draft.of(game.puzzle))
           on.close()
         }
       >
         <Icon name={icons.pencil}/>"Make your own"
       </button>
+      if game.has_begun {
+        <button on.click={make_from_here()}>
+          <Icon name={icons.git_branch}/>"Make one from here"
+        </button>
+      }
       <button
         class="primary"
         on.click={

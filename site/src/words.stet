@@ -107,6 +107,17 @@ pub fn about_refusal(reason: Refusal) -> Text {
   }
 }
 
+// A turn can leave any number of bubbles, where an edit takes away just one.
+pub fn about_unfit_foam(reason: Refusal) -> Text {
+  why = if reason is :too_few_bubbles {
+    "It needs at least four bubbles."
+  } else {
+    about_refusal(reason)
+  }
+
+  "The workshop can't take this foam. {why}"
+}
+
 fn listed(items: [Text]) -> Text {
   if items.size <= 1 { return items.join("") }
   "{items[..items.size - 1].join(", ")} and {items[items.size - 1]}"

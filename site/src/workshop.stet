@@ -10,7 +10,6 @@ import ./judge
 import ./limits { Refusal }
 import ./plan
 import ./point { Point }
-import ./puzzles { Puzzle }
 import ./scene
 import ./sketch { Sketch }
 import ./walls { Name, Wall }
@@ -85,12 +84,12 @@ fn is_on_offer(wall: Wall) -> Bool {
   }
 }
 
-pub fn open(puzzle: Puzzle) {
+pub fn open(first: Draft) {
   if @draft is not none { return }
   @history.clear()
   @tool = :air
   @chosen = 'A'
-  router.push(address.of_workshop(Draft.of(puzzle)))
+  router.push(address.of_workshop(first))
 }
 
 pub fn apply(change: Edit) {
