@@ -91,6 +91,10 @@ view Making() {
       "No two may share more than one film. Undo takes back each edit, and a reload keeps the draft."
     </p>
     <p>
+      "After a pop, “Make one from here” opens the workshop with the foam as that turn leaves it. "
+      "If the foam is outside those limits, it tells you why instead."
+    </p>
+    <p>
       "After each edit, the workshop looks for a way to the goal in 3 pops or fewer. Once it has a "
       "par, give your puzzle a title, and then Play it or Copy link to share it."
     </p>

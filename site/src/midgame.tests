@@ -169,3 +169,31 @@ test "a foam that breaks a limit is refused with its reason, and the game goes o
   tab.click(css(".browse"))
   expect tab.count(css("dialog [role=alert]")) == 0
 }
+
+test "the keys alone make one from a fresh foam, and then edit it" {
+  set_time_limit(120s)
+  tab = open_still("/?foam=1")
+  pop(tab, "FK", lasting: 4s)
+  played = bubbles(tab)
+  tab.press_in("All puzzles", "enter")
+  for _ in 0..20 {
+    if not tab.is_focused("Make one from here") { tab.press("tab") }
+  }
+
+  tab.press(each("enter", "space"))
+  expect tab.value("Title") == "My foam" and bubbles(tab) == played
+  tab.press("l")
+  expect bubbles(tab) != played
+  tab.press("z")
+  expect bubbles(tab) == played and tab.is_disabled("Undo")
+}
+
+test "How to play mentions it" {
+  tab = open_still_game(1)
+  tab.click("How to play")
+  tab.click(css("summary", text: "Making your own"))
+  expect tab.has_text(
+    css("dialog details[open]"),
+    "After a pop, “Make one from here” opens the workshop",
+  )
+}

@@ -21,7 +21,7 @@ nav a {
 nav a:hover { background: var(--glass-edge) }
 nav a[aria-current] { border-color: var(--gold) }
 
-.refusal { width: 100%; color: #ffb3a1 }
+.refusal { color: #ffb3a1 }
 
 /* The scroll follows the buttons, so that a refusal doesn't slide another one under the finger. */
 nav { overflow-anchor: none }

@@ -45,10 +45,10 @@ pub view Picker(on.close) {
         </a>
       }
     </nav>
+    if game.has_begun and @refusal is some(reason) {
+      <p class="refusal" role="alert">{words.about_unfit_foam(reason)}</p>
+    }
     <footer>
-      if game.has_begun and @refusal is some(reason) {
-        <p class="refusal" role="alert">{words.about_unfit_foam(reason)}</p>
-      }
       <button
         on.click={
           workshop.open(Draft.of(game.puzzle))

@@ -181,3 +181,45 @@ test "on the smallest phone, no tool or message moves the workshop's ring" {
     expect tab.bounding_box(css("canvas")) == ring and not tab.overflows_horizontally(css("html"))
   }
 }
+
+// The list of puzzles after a pop, scrolled down to its buttons.
+fn open_list_after(number: Int, pair: Str, width: Int, height: Int) -> BrowserTab {
+  tab = open_still_game(number, is_phone: true)
+  pop(tab, pair, lasting: 4s)
+  tab.resize(width, height)
+  tab.tap(css(".browse"))
+  tab.scroll_by(css("dialog"), 0.0, 2000.0)
+  tab
+}
+
+fn is_within(inner: BoundingBox, outer: BoundingBox) -> Bool {
+  outer.x <= inner.x < inner.x + inner.width <= outer.x + outer.width
+    and outer.y <= inner.y < inner.y + inner.height <= outer.y + outer.height
+}
+
+test "on the smallest phone, the three buttons under the list can be read whole and tapped" {
+  set_time_limit(120s)
+  (width, height) = each((360, 640), (640, 360))
+  tab = open_list_after(6, "AD", width, height)
+  labels: List<Text> = ["Make your own", "Make one from here", "Blow a fresh foam"]
+  expect tab.texts(css("dialog footer button")) == labels
+  expect cut_off_among(tab, ["dialog"], width, height) == []
+  for label in labels {
+    expect is_within(tab.bounding_box(label), tab.bounding_box(css("dialog")))
+  }
+
+  for part in labels + [css("dialog"), css("html")] { expect not tab.overflows_horizontally(part) }
+
+  tab.tap("Make one from here")
+  expect verdict(tab) == "Par is 1. Of 17 first pops, 5 can reach it."
+}
+
+test "a refusal there is in view, and leaves the button under the finger" {
+  set_time_limit(120s)
+  (width, height) = each((360, 640), (640, 360))
+  tab = open_list_after(10, "AB", width, height)
+  before = tab.bounding_box("Make one from here")
+  tab.tap("Make one from here")
+  expect is_within(tab.bounding_box(css(".refusal")), tab.bounding_box(css("dialog")))
+  expect (tab.bounding_box("Make one from here").y - before.y).abs() < 1.0
+}
