@@ -68,7 +68,8 @@ SPEC.md leaves the details open, and they were decided as follows.
   draft begins with just the foam that was being played, as it is once the turn is over: the same
   letters, air and neighbors, in the same clockwise order. The picture is drawn afresh, so it may be
   turned in the ring. The goal, the title and Undo are as for "Make your own", and the par is counted
-  from that foam. Back returns to the puzzle, at its start. No saved score changes.
+  from that foam. Back returns to the puzzle, at its start, even after a reload, since an address that
+  named no puzzle is made to name it. No saved score changes.
 - If that foam breaks a limit, it isn't altered to fit. The list stays open and says why, and the
   game is left as it was.
 - The **edits** are to set a bubble's air, split a bubble, remove a film, set the goal and set the

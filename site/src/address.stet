@@ -43,6 +43,13 @@ pub fn Source.puzzle(self) -> Puzzle {
   }
 }
 
+// An address that names no puzzle would stand for another one after a win and a reload.
+pub fn pin(source: Source?) {
+  if source is some(:listed(number)) and @requested is not :puzzle(_) {
+    router.replace("?puzzle={number}")
+  }
+}
+
 // After the last listed puzzle, the fresh ones go on without end.
 pub fn go_past(source: Source?) {
   match source {

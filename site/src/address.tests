@@ -99,3 +99,9 @@ test "an address that asks for no puzzle stays silent" {
   tab = open_game(each("/", "/?ref=mail"))
   expect title(tab) == "First Pop" and message(tab) == puzzles.all[0].tip
 }
+
+test "a garbled escape in a title opens the puzzle, with a replacement character" {
+  set_time_limit(120s)
+  tab = open_still(address_of(draft_from(1)).replace("%20", "%FF"))
+  expect title(tab) == "My\u{FFFD}foam" and tally(tab)[1] == "Par 1"
+}

@@ -1,6 +1,8 @@
 // "Make one from here", which begins a draft in the middle of a game.
 import test_tabs { BrowserTab, css, wait }
-import ./maker { can_share, make_from_here, make_your_own, notice, split, verdict }
+import ./maker {
+  can_share, enter, make_from_here, make_your_own, notice, open_workshop, split, verdict,
+}
 import ./player {
   begin_pop, bubbles, let_it_think, message, open_still, open_still_game, pop, tally,
 }
@@ -196,4 +198,32 @@ test "How to play mentions it" {
     css("dialog details[open]"),
     "After a pop, “Make one from here” opens the workshop",
   )
+}
+
+test "Back returns to a puzzle that was won on a first visit, even after a reload" {
+  set_time_limit(120s)
+  tab = open_still("/")
+  pop(tab, "BC")
+  make_from_here(tab)
+  expect letters(tab) == "ABDEF"
+  if each(false, true) { tab.reload() }
+  tab.back()
+  expect tab.texts(css(".brief h2")) == ["First Pop"] and tally(tab)[0] == "Pops 0"
+}
+
+test "an earlier draft's edits can't be undone in the new one, and a refusal doesn't lose them" {
+  set_time_limit(120s)
+  tab = open_workshop(10)
+  enter(tab, "Title", "Steps")
+  tab.click("Play")
+  pop(tab, "AB")
+  make_from_here(tab)
+  tab.click("Close")
+  tab.back()
+  expect tab.value("Title") == "Steps" and tab.is_enabled("Undo")
+
+  tab.click("Play")
+  pop(tab, "AF")
+  make_from_here(tab)
+  expect tab.value("Title") == "My foam" and tab.is_disabled("Undo")
 }

@@ -20,6 +20,7 @@ pub view Picker(on.close) {
       return
     }
 
+    address.pin(game.source)
     workshop.open(first)
     on.close()
   }
