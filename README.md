@@ -64,7 +64,7 @@ SPEC.md leaves the details open, and they were decided as follows.
 
 - "Make your own" begins a new draft from the current puzzle's starting foam and goal, titled "My
   foam", with nothing to undo. In the workshop, it keeps the draft that's open.
-- "Make one from here" is offered in any puzzle, won or lost, while the count of pops isn't 0. Its
+- "Make one from here" is offered in any puzzle, even once it's won or lost, after a pop. Its
   draft begins with just the foam that was being played, as it is once the turn is over: the same
   letters, air and neighbors, in the same clockwise order. The picture is drawn afresh, so it may be
   turned in the ring. The goal, the title and Undo are as for "Make your own", and the par is counted
@@ -152,6 +152,9 @@ replacement character (U+FFFD) in its place.
 - **Every draft is within the limits, and its walls fit together,** whatever was edited or typed
   into an address. Its bubbles have the air and the neighbors that its link lists. No edit panics,
   and nor does reading any text as a link.
+- **A draft made from a game's foam has just that foam's** letters, air and neighbors, in the same
+  order, with the goal that it was given and the title "My foam". Making one never panics.
+- Nothing but a pop can save a score, so making or editing a draft never does.
 - An edit to the title or the goal changes just that, and no other edit changes either. Setting a
   bubble's air, or removing a film, moves no other air.
 - **A verdict is true of the draft that it's given for.** A made puzzle can be won in its par and in
@@ -160,8 +163,9 @@ replacement character (U+FFFD) in its place.
 - **A link's text reads back as the draft that it was written from,** with the same title, goal,
   letters, air and neighbors, in the same order.
 
-Apart from the turn, the edits and the reading of a link, the proofs are about calls that don't panic. They stop short of the
-page, and say nothing of where a curve or a label is drawn.
+Apart from the turn, the edits, making a draft from a game and reading a link, the proofs are about
+calls that don't panic. Except for the one about scores, they stop short of the page, and they say
+nothing of where a curve or a label is drawn.
 
 ## What's checked as it runs
 
@@ -184,6 +188,9 @@ page, and say nothing of where a curve or a label is drawn.
   solved by search.
 - What a split does, the walls that a removal leaves, and that an edit is refused only if it would
   break a limit, with the right reason.
+- That "Make one from here" is given the foam at the end of the turn, and refuses it only if it breaks
+  a limit, with the right reason. Each first pop of the listed puzzles is tried, and random games.
+- That a pop in a made puzzle saves no score.
 - That the order in which a link lists a bubble's neighbors is clockwise on the screen.
 - That a verdict arrives, and that the page shows and plays the draft and the par that were judged.
 - That a link survives the browser's percent-encoding, and that one cut short can't be read.
@@ -202,8 +209,8 @@ page, and say nothing of where a curve or a label is drawn.
 - The rest of the page, by mouse, finger and keys. Tests read back its words and figures, and a few
   of the canvas's pixels, but hear no sound.
 
-Random games, previews, edits and verdicts are also compared with a second model of the rules, which
-has no walls or junctions.
+Random games, previews, edits, verdicts and drafts made from games are also compared with a second
+model of the rules, which has no walls or junctions.
 
 ## The code
 

@@ -10,11 +10,16 @@ import ./ink { CanvasLettering, Lettering }
 import ./keys
 import ./panel { Brief, Controls }
 import ./picker { Picker }
+import ./progress
 import ./sound
 import ./stage { Stage }
 import ./workshop
 
 with Lettering = CanvasLettering {}
+
+// Only a pop can change a score, so nothing in the list of puzzles or the workshop does.
+claim never uses Storage.set except [progress.record, sound.toggle]
+claim never uses progress.record except [game.pop]
 
 view Page() {
   var is_picking = false
