@@ -153,7 +153,8 @@ replacement character (U+FFFD) in its place.
   into an address. Its bubbles have the air and the neighbors that its link lists. No edit panics,
   and nor does reading any text as a link.
 - **A draft made from a game's foam has just that foam's** letters, air and neighbors, in the same
-  order, with the goal that it was given and the title "My foam". Making one never panics.
+  order, with the goal that it was given and the title "My foam". Making one never panics. Reading a
+  bubble's neighbors off the walls, which the proof does for both foams, is only tested.
 - Nothing but a pop can save a score, so making or editing a draft never does.
 - An edit to the title or the goal changes just that, and no other edit changes either. Setting a
   bubble's air, or removing a film, moves no other air.
