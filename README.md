@@ -121,59 +121,69 @@ replacement character (U+FFFD) in its place.
 
 ## What's proved
 
+Of a game:
+
 - **Air is whole puffs, and the total never changes,** in a pop, a round or a whole turn. No bubble
   has less than none. Joining two bubbles adds their air, and touches no other's.
-- **A leak's direction depends only on the two side counts.** Each puff goes through a film between
-  its two bubbles, toward the one with more sides, and a film passes one puff at most in a round. A
-  bubble gives as many puffs as it has such films, or all that it has, and its air changes by just
-  what it gave and got. If it's short, more sides come first, and then earlier letters.
-- **A pop changes the walls as the rules say.** The lost bubble bounds no wall. The joined one has
-  the neighbors of both, and their sides less four, or just the wire if it's the last. Any other
-  bubble loses a side for each end of the film that's one of its corners, and no others meet or part.
-- **The walls always fit together.** Each wall's bubbles exist, and each bubble has a wall. Until
-  one bubble is left, three walls meet at each junction, each bubble has a single outline, and the
-  foam is flat and in one piece.
-- **An emptied bubble always has an heir,** and a turn that begins with an allowed pop never panics.
-  It always ends, with fewer bubbles than before and none of them empty. Its rounds and vanishings
-  come in the order above, with the heirs that the rules name.
-- **A turn's events tell all that it did.** A drawing that starts from the same foam, and follows
-  them in order, ends up with the very foam that the goal is judged on, and one curve for each wall.
+- **A leak's direction depends only on the two side counts.** Each puff goes through a film, toward
+  the bubble with more sides, and a film passes one puff at most in a round. A bubble gives a puff
+  through each such film while its air lasts, first to the neighbors with the most sides, and then to
+  earlier letters. Its air changes by just what it gave and got.
+- **A pop changes the walls as the rules say.** The joined bubble has the neighbors of both, and
+  their sides less four, or just the wire if it's the last. Any other bubble loses a side for each
+  end of the film that it touches. No other bubbles meet or part.
+- **The walls always fit together.** Until one bubble is left, three walls meet at each junction,
+  each bubble has a single outline, and the foam is flat and in one piece.
+- **A turn always ends, and never panics.** It leaves fewer bubbles than before, and none of them
+  empty. Its rounds and vanishings come in the order above, and each emptied bubble's place goes to
+  the neighbor that the rules name.
+- **A turn's record leaves nothing out.** A drawing that acts it out, step by step, ends up with the
+  very foam that the goal is judged on.
 - No bubble leaves the wire, so a game that's called lost can't be won by more pops.
 - A preview has the turn's own join and first round. A bubble's label is given that bubble's air,
-  sides and gain, and any side count in its caption is its own.
-- **A preview owns up to a chain.** It finds one exactly when a puff would leak after the first
-  round. The bubbles that it names would all vanish, and with those that it counts, they add up to
-  just the number that would. Putting that into words is only tested.
+  sides and gain.
+- **A preview owns up to a chain,** exactly when a puff would leak after the first round. The bubbles
+  that it names would all vanish, and it counts just the others that would. Putting that into words
+  is only tested.
 - The list of possible pops has every film that may be popped, and no other.
-- Each score earns the stars that the rules say.
+- A number of pops earns the stars that the rules give it, for the puzzle's par.
+- Only the code that makes a pop can record a score. That making, editing or playing a puzzle of your
+  own never changes one is only tested.
 - Smoothing the drawing leaves the foam's walls and air as they were.
-- A drawing counts as at rest after 4,000 steps with no event, at the latest. That's twenty seconds,
-  and a few lopsided foams turn slowly until then. For a made foam it's 1,200 steps.
+- A drawing that's left alone counts as at rest after twenty seconds of smoothing at the latest, or
+  six for a made foam. A few lopsided foams turn slowly until then.
+
+Of the workshop:
+
 - **Every draft is within the limits, and its walls fit together,** whatever was edited or typed
-  into an address. Its bubbles have the air and the neighbors that its link lists. No edit panics,
-  and nor does reading any text as a link.
+  into an address. Its bubbles have the air and the neighbors that its link lists.
 - **A draft made from a game's foam has just that foam's** letters, air and neighbors, in the same
-  order, with the goal that it was given and the title "My foam". Making one never panics. Reading a
-  bubble's neighbors off the walls, which the proof does for both foams, is only tested.
-- Nothing but a pop can save a score, so making or editing a draft never does.
+  order, with the goal that it was given and the title "My foam".
 - An edit to the title or the goal changes just that, and no other edit changes either. Setting a
   bubble's air, or removing a film, moves no other air.
 - **A verdict is true of the draft that it's given for.** A made puzzle can be won in its par and in
-  no fewer pops, the two counts of first pops are right, and "no way" means none in 3 pops or fewer.
-  That takes the rules' own turn and test of the goal as given.
+  no fewer pops, and "no way" means none in 3 pops or fewer. Its two counts of first pops miss none,
+  but that none is counted twice is only tested.
 - **A link's text reads back as the draft that it was written from,** with the same title, goal,
   letters, air and neighbors, in the same order.
+- Editing a draft, making one from a game and reading any text as a link never panic. Each may
+  refuse, and that it does so only with good reason is only tested.
 
-Apart from the turn, the edits, making a draft from a game and reading a link, the proofs are about
-calls that don't panic. Except for the one about scores, they stop short of the page, and they say
-nothing of where a curve or a label is drawn.
+Where the proofs stop:
+
+- They rely on a few pieces of code that are only tested: judging whether a goal is met, reading a
+  bubble's neighbors off its walls, and telling from a turn's record whether a puff leaked after the
+  first round.
+- They rule out a panic only where that's said above.
+- Except for the one about scores, they don't cover the page's controls or what it shows. None says
+  where a curve or a label is drawn.
 
 ## What's checked as it runs
 
 - **Smoothing never changes which bubbles touch in the picture.** The physics only proposes a move.
   It's refused if walls would cross, come apart or touch where there's no junction, or a bubble
-  would turn inside out. It's proved that no smoothing gets past that check. The check itself is
-  only tested, by examples and against an exact model on a grid, which leaves out rounding.
+  would turn inside out. It's proved that smoothing moves nothing unless that check passes. The check
+  itself is only tested, by examples and against an exact model on a grid, which leaves out rounding.
   Nothing proves that a move is ever accepted.
 - A new foam's walls are checked once, and it panics if they don't fit together. It's proved that
   no bad foam passes. That the listed and fresh puzzles do pass is only tested. An edit or an
@@ -181,7 +191,7 @@ nothing of where a curve or a label is drawn.
 
 ## What's only tested
 
-- That the page hands each event to the drawing. The page tests compare the shown foam with the
+- That the page hands each step of a turn to the drawing. The page tests compare the shown foam with the
   judged one, whenever no turn is being acted out.
 - That the curves can be pieced together after a pop, and that the picture which a pop or a new
   puzzle starts from is a true one.
@@ -191,7 +201,8 @@ nothing of where a curve or a label is drawn.
   break a limit, with the right reason.
 - That "Make one from here" is given the foam at the end of the turn, and refuses it only if it breaks
   a limit, with the right reason. Each first pop of the listed puzzles is tried, and random games.
-- That a pop in a made puzzle saves no score.
+- That a listed puzzle's best score is kept, and that nothing done in the workshop or in a made puzzle
+  changes one.
 - That the order in which a link lists a bubble's neighbors is clockwise on the screen.
 - That a verdict arrives, and that the page shows and plays the draft and the par that were judged.
 - That a link survives the browser's percent-encoding, and that one cut short can't be read.
