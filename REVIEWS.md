@@ -51,3 +51,62 @@ All in Chromium, on the built page, unless it says otherwise.
   and through 1,300 runs of quick edits. No settled picture was false, stuck or kinked.
 - Blowing some 24,800 fresh foams, also by itself. Each makes a draft, and the slowest opens on the
   page in under two seconds.
+
+## 2027-01-08, a second look, at bbb3827
+
+This looked where the review above didn't: at play by real pointer and keys, at splits and removals,
+and at the browser's own failures and settings. Two small bugs were found, both in what's shown. No
+wrong par, hint, preview or edit was seen, and no panic. The code is as it was, so the bug above
+still stands.
+
+### Bug: the foam stays blank after the browser's graphics restart
+
+- **Input.** In Chromium with an accelerated canvas, open puzzle 3 and let the foam come to rest.
+  Then restart the graphics process, as a driver's reset would. It was done here by the DevTools
+  command `Browser.crashGpuProcess`, with these flags:
+
+      --use-gl=angle --use-angle=swiftshader --enable-unsafe-swiftshader --ignore-gpu-blocklist --enable-gpu-rasterization
+
+- **Right answer.** The foam is shown again once the browser has restored the canvas. Nobody can see
+  what to pop without it.
+- **What it did.** The ring, bubbles and labels all vanished, with no message, and the canvas was
+  still empty 30 seconds later. The goal and the buttons stayed. It's the same in the workshop.
+- Nothing is lost. The picture came back on pointing at or tapping an unseen film, and in the
+  workshop on choosing Split.
+
+### Bug: in a light high-contrast theme, the current puzzle's name can't be read in the list
+
+- **Input.** Emulate `forced-colors: active` with a light scheme, as in Windows's white contrast
+  theme. Open puzzle 10, and then the list of puzzles.
+- **Right answer.** "10. Staircase" and its stars can be read, as the other fourteen can.
+- **What it did.** The name is #eef0f3 on white, and its unearned stars can't be seen at all. It's
+  so for whichever puzzle is being played. The Sound button is faint too. A dark theme is fine.
+
+### For the owner to decide
+
+- **A stylus pops at its first tap,** as a mouse does. With one that can't hover there's no preview,
+  though How to play says to "tap it once" for one.
+- **The letter keys do nothing on a Russian keyboard layout.** N, H, Z and R were sent as that layout
+  sends them, and Z as a Greek one does.
+- **Text that's typed but not entered is dropped by Back or a reload,** with no warning. Type a title
+  in the workshop, go Back and then Forward, and it's "My foam" again.
+- **With storage blocked or full, the warning covers Undo, Restart and Next** at 360 by 640, until
+  it's dismissed. With storage blocked, the next win after that gets no warning, though it isn't
+  saved either.
+
+### What was tried
+
+All in Chromium, on the built page. The comparisons are with a new model of the rules, written from
+README.md.
+
+- 29 random games of the listed puzzles, by mouse and by finger, on past a loss, and with Undo in
+  the middle of a turn. Some 1,000 previews, 219 pops and 81 hints matched, as did the films that
+  were painted, including double ones. The model also finds the same fifteen pars.
+- 176 splits, 108 removals and 32 Undos, by clicks and taps on the painted walls. Each gave the
+  model's foam or was rightly refused, and the neighbors were clockwise on the screen.
+- The shortest film of 61 lopsided made puzzles at 360 by 640. None was under 20 pixels, and a tap
+  aimed at each.
+- Double clicks and quick taps, a held Enter, Caps Lock and modifier keys, and keys in How to play,
+  the tabs and the selects. A pop and an Undo while a hint was thinking, and odd numbers in Puffs.
+- A tab frozen in the middle of a turn, a change of pixel density, large fonts, a window of 320 by
+  256, and forty trips between a game and the workshop.
