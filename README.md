@@ -81,6 +81,8 @@ SPEC.md leaves the details open, and they were decided as follows.
   to 24 characters, counted as Unicode's code points, and loses any spaces typed at its ends.
 - An edit that would break a limit changes nothing, and a message says why. If it would break
   several, the message names one. Neither it nor an edit that makes no difference is a step for Undo.
+- A click or tap on Copy link, Play, More air or Less air ends any typing. If that text is refused,
+  the click does nothing else, and the reason stays. The next click works as usual.
 - The draft is kept in the workshop's own address, so a reload keeps it, Back returns to it, and each
   tab has its own. Undo's steps last until a reload, or until another draft is opened.
 - The **verdict** is that the goal is already met, or a par of 1 to 3 with the number of first pops

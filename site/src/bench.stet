@@ -51,14 +51,36 @@ pub view Bench(draft: Draft) {
       <button disabled={not workshop.can_undo} on.click={workshop.take_back()}>
         <Icon name={icons.undo_2}/>"Undo"
       </button>
-      <button disabled={not workshop.can_share} on.click={workshop.copy_link()}>
+      <Button disabled={not workshop.can_share} on.activate={workshop.copy_link()}>
         <Icon name={icons.link}/>"Copy link"
-      </button>
-      <button class="primary" disabled={not workshop.can_share} on.click={workshop.play()}>
+      </Button>
+      <Button class="primary" disabled={not workshop.can_share} on.activate={workshop.play()}>
         <Icon name={icons.play}/>"Play"
-      </button>
+      </Button>
     </div>
   </section>
+}
+
+// Pressing a button ends any typing, so that edit is made or refused before the click arrives. If
+// it's refused, the click does nothing, and leaves the reason to be read.
+view Button(children: view(), on.activate, ...button) {
+  var refusals_at_press = 0
+
+  // A press that's dragged off the button ends in a click on something else.
+  action hold() {
+    restart if running
+
+    @refusals_at_press = workshop.refusals
+    await Window.wait_for(["click", "auxclick", "contextmenu", "pointercancel"])
+  }
+
+  <button
+    ...
+    on.pointerdown={hold()}
+    on.click={if not (hold.running and workshop.refusals > @refusals_at_press) { on.activate() }}
+  >
+    children()
+  </button>
 }
 
 fn split_tip() -> Text {
@@ -97,9 +119,9 @@ view AirFields(draft: Draft) {
         for name in draft.foam.bubbles() { <option value="{name}">"{name}"</option> }
       </select>
     </label>
-    <button class="icon" aria-label="Less air" on.click={workshop.add_air(-1)}>
+    <Button class="icon" aria-label="Less air" on.activate={workshop.add_air(-1)}>
       <Icon name={icons.minus}/>
-    </button>
+    </Button>
     <input
       id="puffs"
       aria-label="Puffs"
@@ -108,9 +130,9 @@ view AirFields(draft: Draft) {
       value="{draft.foam.air_in(workshop.bubble)}"
       on.change={set_air(value)}
     />
-    <button class="icon" aria-label="More air" on.click={workshop.add_air(1)}>
+    <Button class="icon" aria-label="More air" on.activate={workshop.add_air(1)}>
       <Icon name={icons.plus}/>
-    </button>
+    </Button>
   </div>
 }
 

@@ -29,6 +29,9 @@ pub live draft: Draft? = if address.requested is :workshop(draft) { draft } else
 pub var tool = Tool.air
 pub var notice: Notice? = none
 
+// How many edits have been refused so far, by which a button can tell that there's been another.
+pub var refusals = 0
+
 // The bubble whose air is being set. An edit may do away with the one that was chosen.
 var chosen: Name = 'A'
 
@@ -105,7 +108,10 @@ pub fn apply(change: Edit) {
   router.replace(address.of_workshop(after))
 }
 
-pub fn refuse(reason: Refusal) { @notice = :refused(reason) }
+pub fn refuse(reason: Refusal) {
+  @notice = :refused(reason)
+  @refusals += 1
+}
 
 pub fn take_back() {
   var earlier = copy @draft else return
