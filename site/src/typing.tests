@@ -1,7 +1,8 @@
 // Clicks that come straight after typing in the workshop, with no Enter between.
 import test_tabs { BrowserTab, css, wait }
 import ./edits { draft_from }
-import ./maker { enter, notice, open_workshop, verdict, verdict_now }
+import ./goal { Goal }
+import ./maker { ask_for_sides, can_share, enter, notice, open_workshop, verdict, verdict_now }
 import ./player { address_of, bubbles, let_it_think, tally }
 import ./draft { Draft }
 
@@ -24,8 +25,10 @@ fn press(tab: BrowserTab, button: Str, means: Means) {
   }
 }
 
+// This presses even a disabled button, where `hover` would wait for it to be enabled.
 fn hold(tab: BrowserTab, button: Str, meanwhile: fn()) {
-  tab.hover(button)
+  (box, bench) = (tab.bounding_box(button), tab.bounding_box(css(".bench")))
+  tab.point_at(css(".bench"), box.x - bench.x + box.width / 2.0, box.y - bench.y + box.height / 2.0)
   tab.pointer_down()
   meanwhile()
   tab.pointer_up()
@@ -158,4 +161,118 @@ test "Undo cancels a Play that's waiting for its verdict" {
   expect verdict(tab) == "Par is 3. Of 25 first pops, 7 can reach it."
   wait(10s)
   expect tab.is_visible(css(".bench"))
+}
+
+test "whatever text is accepted, one click goes on with just that draft, or says why it can't" {
+  set_time_limit(300s)
+  means = each(Means.mouse, :slow_mouse, :finger)
+  tab = open_workshop(1, is_phone: means == :finger)
+  goal = draft_from(1).wish
+  for (tool, field, text, draft, has_par) in [
+    ("Air", "Title", "Gran", draft_from(1, [:set_title("Gran")]), true),
+    ("Air", "Puffs", "12", draft_from(1, [:set_air('A', 12)]), true),
+    ("Goal", "Total air", "9", draft_from(1, [:set_goal(Goal { ..goal, air: 9 })]), true),
+    ("Goal", "Total air", "1", draft_from(1, [:set_goal(Goal { ..goal, air: 1 })]), false),
+  ] {
+    tab.click(tool)
+    for button in ["Copy link", "Play"] {
+      tab.set_clipboard("earlier")
+      tab.type(field, text)
+      press(tab, button, means)
+      let_it_think(tab)
+      is_copied = has_par and button == "Copy link"
+      expect if is_copied { has_copied(tab, draft) } else { tab.copied() == "earlier" }
+      if has_par and button == "Play" {
+        expect tab.address() == address_of(draft)
+        tab.back()
+      } else {
+        excuse = if button == "Play" { not_played } else { not_copied }
+        expect notice(tab) == if is_copied { "The link is copied." } else { excuse }
+      }
+
+      expect tab.value(field) == text and can_share(tab) == has_par
+      tab.click("Undo")
+      let_it_think(tab)
+    }
+  }
+}
+
+type Interlude =
+  | other_tool
+  | other_bubble
+  | more_air
+  | new_title
+  | refused_title
+  | unentered_title
+  | edit_and_undo
+  | back_and_forward
+
+fn act_out(tab: BrowserTab, interlude: Interlude) {
+  match interlude {
+    :other_tool => tab.click("Split")
+    :other_bubble => tab.type("Bubble", "C")
+    :more_air => tab.click("More air")
+    :new_title => enter(tab, "Title", "Gran")
+    :refused_title => enter(tab, "Title", " ")
+    :unentered_title => tab.type("Title", "Gr")
+    :edit_and_undo => for key in ["m", "z"] { tab.press_in("Air", key) }
+    :back_and_forward => {
+      tab.back()
+      tab.forward()
+    }
+  }
+}
+
+test "a click that's waiting is canceled by any edit or by leaving, and by nothing else" {
+  set_time_limit(300s)
+  (button, tab) = (each("Copy link", "Play"), open_workshop(1))
+  ask_for_sides(tab, [2])
+  start = tab.address()
+  for interlude in Interlude.all {
+    tab.visit(start)
+    let_it_think(tab)
+    tab.set_clipboard("earlier")
+    tab.type("Puffs", "8")
+    tab.click(button)
+    act_out(tab, interlude)
+    expect (interlude, verdict_now(tab)) == (interlude, "Thinking…")
+
+    let_it_think(tab)
+    went_on = tab.copied() != "earlier" or tab.address().starts_with("/?made=")
+    expect (interlude, went_on) == (interlude, interlude is :other_tool | :other_bubble)
+    expect went_on or verdict_now(tab).starts_with("Par is 3.")
+    expect (notice(tab) == bad_title) == (interlude == :refused_title)
+  }
+}
+
+// This draft's par is 3, and with so few frames each verdict takes seconds.
+fn open_slow_workshop() -> BrowserTab {
+  tab = open_workshop(1)
+  tab.set_frame_rate(2)
+  ask_for_sides(tab, [2])
+  tab
+}
+
+test "a press that's dragged off its button shares nothing, and doesn't leave it enabled" {
+  set_time_limit(120s)
+  tab = open_slow_workshop()
+  tab.click("Air")
+  let_it_think(tab)
+  tab.type("Puffs", "8")
+  hold(tab, "Play", () => tab.hover(css("h1")))
+  expect verdict_now(tab) == "Thinking…" and not can_share(tab)
+  expect verdict(tab).starts_with("Par is 3.") and can_share(tab)
+}
+
+test "a button that's enabled only while it's held down doesn't hide a refusal either" {
+  set_time_limit(120s)
+  tab = open_slow_workshop()
+  tab.type("Total air", "400")
+  expect not can_share(tab)
+  hold(tab, "Copy link", () => {
+    expect not can_share(tab)
+    let_it_think(tab)
+  })
+
+  expect can_share(tab) and notice(tab) == bad_total and tab.copied() is none
 }
