@@ -88,6 +88,10 @@ SPEC.md leaves the details open, and they were decided as follows.
 - The **verdict** is that the goal is already met, or a par of 1 to 3 with the number of first pops
   that can reach it, or that there's no way in 3 pops or fewer. It's "Thinking…" until it's known
   for the draft that's shown. Play and Copy link need a par.
+- If Play or Copy link was enabled when it was pressed, the click counts, even if it ends some typing.
+  It **waits** for the edited draft's verdict, and then plays or copies that draft, or says that it
+  has no par. Another edit, Undo or leaving the workshop cancels the wait. So does an edit that's
+  refused, whose reason would be hidden, or one that's only begun, by typing in a field.
 - A **made puzzle** keeps no score, and Next leads to a fresh foam. Its address holds no par, so the
   page works that out, a little at each frame, and shows "Thinking…" in its place until it has.
 - A **bad address** can't be read, isn't a flat foam in one piece, breaks a limit, or has no par of 1

@@ -30,6 +30,7 @@ view Page() {
     class.workshop={workshop.draft is not none}
     class.made={game.source is some(:made(_, _))}
     on.keydown={press(event)}
+    on.beforeinput={workshop.hear_typing()}
   >
     <header class="masthead">
       <h1>"Foam " <em>"in a"</em> " Wire Frame"</h1>

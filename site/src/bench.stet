@@ -51,10 +51,10 @@ pub view Bench(draft: Draft) {
       <button disabled={not workshop.can_undo} on.click={workshop.take_back()}>
         <Icon name={icons.undo_2}/>"Undo"
       </button>
-      <Button disabled={not workshop.can_share} on.activate={workshop.copy_link()}>
+      <Button is_enabled={workshop.can_share} on.activate={workshop.share(:link)}>
         <Icon name={icons.link}/>"Copy link"
       </Button>
-      <Button class="primary" disabled={not workshop.can_share} on.activate={workshop.play()}>
+      <Button class="primary" is_enabled={workshop.can_share} on.activate={workshop.share(:play)}>
         <Icon name={icons.play}/>"Play"
       </Button>
     </div>
@@ -62,20 +62,24 @@ pub view Bench(draft: Draft) {
 }
 
 // Pressing a button ends any typing, so that edit is made or refused before the click arrives. If
-// it's refused, the click does nothing, and leaves the reason to be read.
-view Button(children: view(), on.activate, ...button) {
+// it's refused, the click does nothing, and leaves the reason to be read. If it's made, it can't
+// disable the button until the click has landed.
+view Button(is_enabled: Bool = true, children: view(), on.activate, ...button) {
   var refusals_at_press = 0
+  var was_enabled_at_press = false
 
   // A press that's dragged off the button ends in a click on something else.
   action hold() {
     restart if running
 
     @refusals_at_press = workshop.refusals
+    @was_enabled_at_press = is_enabled
     await Window.wait_for(["click", "auxclick", "contextmenu", "pointercancel"])
   }
 
   <button
     ...
+    disabled={not (is_enabled or (hold.running and @was_enabled_at_press))}
     on.pointerdown={hold()}
     on.click={if not (hold.running and workshop.refusals > @refusals_at_press) { on.activate() }}
   >
@@ -99,6 +103,12 @@ view Report(goal: Goal) {
       some(:copied) => <p class="notice">"The link is copied."</p>
       some(:not_copied) => <p class="notice refusal">
         "This browser wouldn't copy it. Play, and copy the address."
+      </p>
+      some(:no_par(:link)) => <p class="notice refusal">
+        "Nothing was copied, since the puzzle has no par."
+      </p>
+      some(:no_par(:play)) => <p class="notice refusal">
+        "The puzzle can't be played, since it has no par."
       </p>
       none => <p class="notice">{words.about_goal(goal)}</p>
     }

@@ -21,7 +21,8 @@ pub table Tool | label: Str {
   goal         | "Goal"
 }
 
-pub type Notice = refused(Refusal) | copied | not_copied
+pub type Outlet = link | play
+pub type Notice = refused(Refusal) | copied | not_copied | no_par(Outlet)
 
 // It's none outside the workshop.
 pub live draft: Draft? = if address.requested is :workshop(draft) { draft } else { none }
@@ -111,6 +112,7 @@ pub fn apply(change: Edit) {
 pub fn refuse(reason: Refusal) {
   @notice = :refused(reason)
   @refusals += 1
+  share.stop()
 }
 
 pub fn take_back() {
@@ -161,18 +163,32 @@ pub fn add_air(puffs: Int) {
   apply(:set_air(@bubble, current.foam.air_in(@bubble) + puffs))
 }
 
-pub fn play() {
-  if @can_share and @draft is some(draft) { router.push(address.of_made(draft)) }
-}
-
-pub action copy_link() {
+// The click may have ended some typing, so this waits for the edited draft's verdict. A refusal
+// stops it, so that the reason isn't hidden.
+pub action share(outlet: Outlet) {
   restart if running
 
   current = @draft else return
-  if not @can_share { return }
+  await until @draft != current or judge.verdict is not none
+  if @draft != current { return }
+  if not @can_share {
+    @notice = :no_par(outlet)
+    return
+  }
+
+  match outlet {
+    :play => router.push(address.of_made(current))
+    :link => await copy_link(current)
+  }
+}
+
+fn copy_link(current: Draft) {
   is_copied =
     await Clipboard.write("{window.origin}{window.location.pathname}{address.of_made(current)}")
   if @draft == current {
     @notice = if is_copied { :copied } else { :not_copied }
   }
 }
+
+// Typing begins another edit, so the draft that was to be shared is no longer what's shown.
+pub fn hear_typing() { share.stop() }
