@@ -3,13 +3,14 @@
 import assert from "node:assert/strict"
 import { until, withTab } from "./support/chromium.mjs"
 
-// A canvas is lost only if it's accelerated, which these have done in software.
+// A canvas is lost only if it's accelerated. These accelerate it in software, and keep it so.
 const flags = [
   "--use-gl=angle",
   "--use-angle=swiftshader",
   "--enable-unsafe-swiftshader",
   "--ignore-gpu-blocklist",
   "--enable-gpu-rasterization",
+  "--disable-gpu-process-crash-limit",
 ]
 
 // It's read from a screenshot, since reading a canvas's own pixels can end its acceleration.
@@ -34,13 +35,39 @@ async function restartGraphics(tab) {
   await until("the canvas was restored", () => tab.run(() => window.isRestored))
 }
 
+// Each case goes on from the one before.
+const cases = {
+  "a game, after a pop": async tab => {
+    await tab.visit("/?puzzle=3")
+    await tab.press("Pop the film between A and B")
+  },
+  "the same canvas, a second time": async tab => assert.equal(await tab.text(".tally dd"), "1"),
+  "a game with a hint": async tab => {
+    await tab.press("Undo")
+    await tab.press("Hint")
+  },
+  "a game with a preview": tab => tab.send("Input.dispatchKeyEvent", { type: "keyDown", key: "n" }),
+  "a draft in the workshop": async tab => {
+    await tab.press("Puzzle 3 of 15")
+    await tab.press("Make your own")
+    await tab.press("More air")
+  },
+  "a made puzzle, with less motion": async tab => {
+    await tab.emulate({ "prefers-reduced-motion": "reduce" })
+    await tab.press("Play")
+  },
+}
+
 await withTab(flags, async tab => {
-  await tab.visit("/?puzzle=3")
-  await tab.press("Pop the film between A and B")
-  await comeToRest(tab)
-  const before = await picture(tab)
-  await restartGraphics(tab)
-  await tab.frames()
-  assert.ok(await picture(tab) === before, "the same foam is shown after a pop")
-  assert.equal(await tab.text(".tally dd"), "1")
+  const changed = []
+  for (const [name, steps] of Object.entries(cases)) {
+    await steps(tab)
+    await comeToRest(tab)
+    const before = await picture(tab)
+    await restartGraphics(tab)
+    await tab.frames()
+    if (await picture(tab) !== before) changed.push(name)
+  }
+
+  assert.deepEqual(changed, [], "a few frames after a restart, the page looks just as it did")
 })
