@@ -13,16 +13,18 @@ const flags = [
   "--disable-gpu-process-crash-limit",
 ]
 
-// It's read from a screenshot, since reading a canvas's own pixels can end its acceleration.
-async function picture(tab) {
-  return (await tab.send("Page.captureScreenshot")).data
+// The page's words and the canvas's pixels. Those are read from a screenshot, since asking the
+// canvas for them can end its acceleration.
+async function whatShows(tab) {
+  const clip = { ...await tab.box("canvas"), scale: 1 }
+  return await tab.text("main") + (await tab.send("Page.captureScreenshot", { clip })).data
 }
 
 async function comeToRest(tab) {
   await until("the page came to rest", async () => {
-    const [before, words] = [await picture(tab), await tab.text("main")]
+    const before = await whatShows(tab)
     await tab.frames(30)
-    return !words.includes("…") && await picture(tab) === before
+    return !before.includes("…") && await whatShows(tab) === before
   }, 120_000)
 }
 
@@ -63,10 +65,10 @@ await withTab(flags, async tab => {
   for (const [name, steps] of Object.entries(cases)) {
     await steps(tab)
     await comeToRest(tab)
-    const before = await picture(tab)
+    const before = await whatShows(tab)
     await restartGraphics(tab)
     await tab.frames()
-    if (await picture(tab) !== before) changed.push(name)
+    if (await whatShows(tab) !== before) changed.push(name)
   }
 
   assert.deepEqual(changed, [], "a few frames after a restart, the page looks just as it did")

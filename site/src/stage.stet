@@ -11,6 +11,9 @@ import ./words
 
 live marks = Marks { aim: game.aim, hint: hints.suggestion }
 
+// After its graphics restart, the browser gives the canvas back blank.
+var is_wiped = false
+
 pub view Stage() {
   // Not every browser says on the click itself that it came from a finger.
   var is_finger = false
@@ -79,10 +82,11 @@ pub fn place_of(event: PointerEvent) -> Point {
 
 pub fn animate(canvas: HTMLCanvasElement, marks_now: fn() -> Marks, aim_again: fn()) {
   pen = canvas.get_context("2d") else return
+  canvas.on_contextrestored(_ => @is_wiped = true)
   var last_frame = await Window.next_frame(), last_marks = marks_now()
   loop {
     now = await Window.next_frame()
-    is_stale = sharpen(canvas) or scene.is_moving or marks_now() != last_marks
+    is_stale = sharpen(canvas) or @is_wiped or scene.is_moving or marks_now() != last_marks
 
     if scene.is_moving {
       // A hidden tab gets no frames, so a long gap counts as a short one.
@@ -94,6 +98,7 @@ pub fn animate(canvas: HTMLCanvasElement, marks_now: fn() -> Marks, aim_again: f
 
     if is_stale {
       paint(pen, scene.drawing, marks_now(), scene.flying, scene.clock)
+      @is_wiped = false
     }
 
     last_marks = marks_now()

@@ -109,6 +109,10 @@ class Tab {
     return this.run(it => document.querySelector(it).textContent, selector)
   }
 
+  box(selector) {
+    return this.run(it => document.querySelector(it).getBoundingClientRect().toJSON(), selector)
+  }
+
   // Presses the button that has this label, as a screen reader would.
   async press(label) {
     await this.run(it => {
