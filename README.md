@@ -6,9 +6,9 @@ that's one four-sided bubble floating in the middle. There are fifteen puzzles, 
 are blown at random, each with an address to share. The browser keeps your best score for the
 fifteen, but not a game in progress.
 
-Point at a film to see what popping it would do, and click to pop it. With a finger, tap once to
-look and again to pop. With the keyboard, aim with the arrows or N, and pop with Enter. Z undoes, R
-restarts, and H gives a hint.
+Point at a film to see what popping it would do, and click to pop it. With a finger or a stylus,
+tap once to look and again to pop. With the keyboard, aim with the arrows or N, and pop with Enter.
+Z undoes, R restarts, and H gives a hint.
 
 "Make your own", in the list of puzzles, opens a workshop where you can edit a foam and its goal,
 learn its par, and share it as a link. After a pop, "Make one from here" opens it with the foam as it
@@ -51,7 +51,8 @@ SPEC.md leaves the details open, and they were decided as follows.
 - A **preview** shows the join and the first round, and names the bubbles which that round would
   empty. If any puff would leak later, it adds that the rest would trade again, and counts any more
   that would vanish by the end of the turn. It says no more, since that would give the puzzle away.
-  Aiming never changes the foam, the count of pops or a score.
+  Aiming never changes the foam, the count of pops or a score. In a game, a stylus works as a finger
+  does, so hovering with one shows nothing, and its preview stays when it's lifted.
 - Each **label** is on a plate of its bubble's color, so that no line runs through it. Its letter is
   set at 11 pixels or more. It shrinks to fit its bubble, and overhangs with a rim if that's too thin.
   Arrows slide along their films to keep clear. Where tiny bubbles crowd together on a small phone,

@@ -12,7 +12,7 @@ import ./sketch { Sketch }
 import ./turn { Event, Pop, can_pop, play }
 
 pub type Phase = choosing | trading | won | lost
-pub type Aimer = mouse(at: Point) | finger | keys
+pub type Aimer = mouse(at: Point) | tap | keys
 
 // What an address that names no puzzle stands for. It's fixed for the visit, so that Back works.
 var landing = progress.first_unsolved()

@@ -38,7 +38,7 @@ view Prospect() {
 
   <p>
     {@outlook.in_words()}
-    if @outlook.pop is not none and game.aimer is some(:finger) {
+    if @outlook.pop is not none and game.aimer is some(:tap) {
       <strong>" Tap again to pop."</strong>
     }
   </p>

@@ -15,18 +15,18 @@ live marks = Marks { aim: game.aim, hint: hints.suggestion }
 var is_wiped = false
 
 pub view Stage() {
-  // Not every browser says on the click itself that it came from a finger.
-  var is_finger = false
+  // Not every browser says on the click itself that it came from a finger or a stylus.
+  var is_tap = false
   live foam = scene.drawing.foam
 
   <canvas
     role="presentation"
     on.mount={await animate(element, () => @marks, () => hover_again())}
     class.aiming={game.aim is some(pop) and can_pop(@foam, pop)}
-    on.pointermove={if not event.touch { hover(place_of(event)) }}
-    on.pointerleave={if not event.touch { game.drop_aim() }}
-    on.pointerdown={@is_finger = event.touch}
-    on.click={choose(place_of(event), @is_finger)}
+    on.pointermove={if not taps(event) { hover(place_of(event)) }}
+    on.pointerleave={if not taps(event) { game.drop_aim() }}
+    on.pointerdown={@is_tap = taps(event)}
+    on.click={choose(place_of(event), @is_tap)}
   ></canvas>
 
   // These give a screen reader what the canvas shows.
@@ -56,6 +56,9 @@ pub view Bubbles() {
   </ul>
 }
 
+// A stylus counts as a finger, even if it can hover.
+fn taps(event: PointerEvent) -> Bool { event.touch or event.pen }
+
 fn hover(at: Point) { game.aim_at(pop_near(scene.drawing, at), :mouse(at)) }
 
 fn hover_again() {
@@ -63,10 +66,10 @@ fn hover_again() {
 }
 
 // A finger can't hover, so its first tap on a film only aims.
-fn choose(at: Point, is_finger: Bool) {
+fn choose(at: Point, is_tap: Bool) {
   choice = pop_near(scene.drawing, at)
-  is_sure = not is_finger or choice == game.aim
-  game.aim_at(choice, if is_finger { :finger } else { :mouse(at) })
+  is_sure = not is_tap or choice == game.aim
+  game.aim_at(choice, if is_tap { :tap } else { :mouse(at) })
   if is_sure and choice is some(pop) { game.pop(pop) }
 }
 
