@@ -60,6 +60,8 @@ SPEC.md leaves the details open, and they were decided as follows.
 - Sideways, from 640 by 360 up, the ring, the goal, the message and the three buttons are in view
   with no scrolling. Upright at 360 by 640, the ring, the goal and the message are. No message moves
   the foam or changes its size.
+- In a contrast theme, every name, star and control has the theme's colors, and the current puzzle's
+  card has a thick edge.
 - If the browser's graphics restart, the foam comes back by itself, with the game or draft as it was.
 
 ### The workshop

@@ -74,6 +74,11 @@ dialog { max-width: calc(100vw - 1.5rem); border: 1px solid var(--glass-edge); b
 dialog header { display: flex; align-items: center; gap: 1rem }
 dialog h2 { flex: 1; font-size: 1.9rem }
 
+/* The look lets what's current or pressed keep its colors, but ours can be read only on a dark page. */
+@media (forced-colors: active) {
+  [aria-current], [aria-pressed] { forced-color-adjust: auto }
+}
+
 /* In a small window, the margins and the column give up room to the foam. */
 @media (max-width: 56rem), (max-height: 28rem) {
   .game { --edge: 0.25rem; --column: clamp(18.5rem, 44vw, 23rem); column-gap: 1vw }

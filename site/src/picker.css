@@ -21,6 +21,11 @@ nav a {
 nav a:hover { background: var(--glass-edge) }
 nav a[aria-current] { border-color: var(--gold) }
 
+/* A contrast theme has no gold, so a thick edge marks the card, and the padding makes room for it. */
+@media (forced-colors: active) {
+  nav a[aria-current] { padding: calc(0.75rem - 3px) calc(0.25rem - 3px); border: 4px solid Highlight }
+}
+
 .refusal { color: #ffb3a1 }
 
 /* The scroll follows the buttons, so that a refusal doesn't slide another one under the finger. */
