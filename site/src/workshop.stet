@@ -192,3 +192,11 @@ fn copy_link(current: Draft) {
 
 // Typing begins another edit, so the draft that was to be shared is no longer what's shown.
 pub fn hear_typing() { share.stop() }
+
+// The browser may keep a page that's left for another site, and wake it at Back.
+task hear_leaving {
+  loop {
+    await Window.wait_for(["pagehide"])
+    share.stop()
+  }
+}
