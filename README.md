@@ -8,23 +8,17 @@ fifteen, but not a game in progress.
 
 Point at a film to see what popping it would do, and click to pop it. With a finger or a stylus,
 tap once to look and again to pop. With the keyboard, aim with the arrows or N, and pop with Enter.
-Z undoes, R restarts, and H gives a hint.
+Z undoes, R restarts, and H gives a hint. The letter keys need a Latin layout.
 
 "Make your own", in the list of puzzles, opens a workshop where you can edit a foam and its goal,
 learn its par, and share it as a link. After a pop, "Make one from here" opens it with the foam as it
 stands. How to play lists its tools and keys.
 
-    stet run --watch    # serves the page
-    stet test           # needs Chromium
+    stet run --watch       # serves the page
+    stet test --scripts    # needs Chromium
     stet prove
 
 It's written in Stet, whose pages are experimental. It has been tried only in Chromium.
-
-## An open question
-
-Should the workshop's limits be wider? A game often leaves a foam that no draft may have, most often
-for a bubble of over 30 puffs. In the listed puzzles, 71 of the 295 first pops do so, as do about two
-thirds of the second pops. The limits stand for now, so "Make one from here" refuses such a foam.
 
 ## The rules
 
@@ -48,6 +42,7 @@ SPEC.md leaves the details open, and they were decided as follows.
   Choosing the puzzle that's being played keeps its game.
 - A game in progress isn't kept after a reload, Restart or another puzzle, and a fresh foam keeps no
   score.
+- The warning that storage is blocked or full may cover buttons until it's dismissed.
 - A **preview** shows the join and the first round, and names the bubbles which that round would
   empty. If any puff would leak later, it adds that the rest would trade again, and counts any more
   that would vanish by the end of the turn. It says no more, since that would give the puzzle away.
@@ -75,7 +70,7 @@ SPEC.md leaves the details open, and they were decided as follows.
   from that foam. Back returns to the puzzle, at its start, even after a reload, since an address that
   named no puzzle is made to name it. No saved score changes.
 - If that foam breaks a limit, it isn't altered to fit. The list stays open and says why, and the
-  game is left as it was.
+  game is left as it was. That's common, most often for a bubble of over 30 puffs.
 - The **edits** are to set a bubble's air, split a bubble, remove a film, set the goal and set the
   title. Nothing leaks or vanishes. In a split, the part that lies clockwise from the first side to
   the second takes the earliest unused letter and half the air, rounded down.
@@ -88,7 +83,8 @@ SPEC.md leaves the details open, and they were decided as follows.
 - A click or tap on Copy link, Play, More air or Less air ends any typing. If that text is refused,
   the click does nothing else, and the reason stays. The next click works as usual.
 - The draft is kept in the workshop's own address, so a reload keeps it, Back returns to it, and each
-  tab has its own. Undo's steps last until a reload, or until another draft is opened.
+  tab has its own. Back or a reload drops text which was typed but wasn't entered. Undo's steps last
+  until a reload, or until another draft is opened.
 - The **verdict** is that the goal is already met, or a par of 1 to 3 with the number of first pops
   that can reach it, or that there's no way in 3 pops or fewer. It's "Thinking…" until it's known
   for the draft that's shown. Play and Copy link need a par.
@@ -215,6 +211,9 @@ Where the proofs stop:
   changes one.
 - That the order in which a link lists a bubble's neighbors is clockwise on the screen.
 - That a verdict arrives, and that the page shows and plays the draft and the par that were judged.
+- That Copy link and Play go on with nothing but the draft that's shown, and only once it has a par,
+  and that neither they, More air nor Less air hide why typed text was refused. Each field is tried
+  with each of its buttons, by mouse and finger.
 - That a link survives the browser's percent-encoding, and that one cut short can't be read.
 - That made foams settle into curves with legible labels, for two dozen lopsided and nested ones.
 - That the curves settle, with room for each bubble and the wire still round, and that a bubble's
@@ -228,6 +227,9 @@ Where the proofs stop:
   centered in its own bubble, and covers no other plate and no arrow.
 - That aiming changes nothing, and that a preview's words are the same by mouse, finger and keys.
 - What's in view, and that the ring stays put, with the longest previews on some forty screens.
+- That a stylus does what a finger does, that the foam comes back after a graphics restart, and that
+  text and icons have a contrast of 7 to 1 or more in a light and a dark contrast theme. The stylus and
+  the themes are Chromium's emulations.
 - The rest of the page, by mouse, finger and keys. Tests read back its words and figures, and a few
   of the canvas's pixels, but hear no sound.
 
@@ -236,7 +238,8 @@ model of the rules, which has no walls or junctions.
 
 ## The code
 
-It's all in site/src.
+It's all in site/src. The scripts in test/ drive the built page in Chromium, for what a page test
+can't do.
 
 | Part | Files |
 |-|-|
