@@ -30,8 +30,12 @@ const stylus = ({ hovers = false, slide = 0, pointerType = "pen" }) => async (ta
   await send("mousePressed", at, "left")
   if (slide) await send("mouseMoved", end, "left")
   await send("mouseReleased", end, "left")
+  await tab.frames()
   if (hovers) await send("mouseMoved", await pixelOf(tab, "AD"), "none")
   await send("mouseMoved", { x: 839, y: 1 }, "none")
+
+  // After each layout, Chromium has a mouse enter or leave whatever is under the stylus.
+  await tab.run(() => { document.querySelector("h1").firstChild.data += " " })
 }
 
 const styluses = [{}, { hovers: true }, { slide: 2 }, { hovers: true, slide: 2 }]
