@@ -24,7 +24,7 @@ pub view Stage() {
     on.mount={await animate(element, () => @marks, () => hover_again())}
     class.aiming={game.aim is some(pop) and can_pop(@foam, pop)}
     on.pointermove={if not taps(event) { hover(place_of(event)) }}
-    on.pointerleave={if not taps(event) { game.drop_aim() }}
+    on.pointerleave={if not taps(event) { stop_hovering() }}
     on.pointerdown={@is_tap = taps(event)}
     on.click={choose(place_of(event), @is_tap)}
   ></canvas>
@@ -63,6 +63,11 @@ fn hover(at: Point) { game.aim_at(pop_near(scene.drawing, at), :mouse(at)) }
 
 fn hover_again() {
   if game.aimer is some(:mouse(at)) { hover(at) }
+}
+
+// Chromium says that a mouse has left when it was a stylus, so a tap's aim has to outlast that.
+fn stop_hovering() {
+  if game.aimer is not some(:tap) { game.drop_aim() }
 }
 
 // A finger can't hover, so its first tap on a film only aims.
